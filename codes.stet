@@ -1,0 +1,71 @@
+// The code for one character, which takes one to four bytes. FORMAT.md lists the codes.
+//
+// A code is handled as a word, with its first byte lowest.
+
+import ./windows { State, fixed_starts, wide_range_of, window_size, window_step }
+
+// The first bytes that aren't characters. Those from 0x00 to 0x03 name a slot.
+const near_move_tag = 0x04
+const far_move_tag = 0x05
+const widen_tag = 0x06
+const literal_tag = 0x07
+const long_literal_tag = 0x08
+const first_fixed_tag = 0x0E
+pub const verbatim_tag = 0x7F
+
+pub type CodeSize = Int where 1 <= it <= 4
+
+// `char` is none if the code stands for no character.
+pub data Reading { char: Char?, size: CodeSize, state: State }
+
+// Whether a character's code is its own ASCII byte, in every mode.
+pub fn is_direct(point: Int) -> Bool { 0x20 <= point <= 0x7E or 0x09 <= point <= 0x0D }
+
+// Reads the code at the start of a word, and ignores the bytes after it.
+pub inline fn read_code(state: State, word: u32) -> Reading {
+  first = Int(word & 0xFF)
+  if is_direct(first) { return reading(first, 1, state) }
+
+  second = Int((word >> 8) & 0xFF)
+  if first >= 0x80 {
+    return match state.mode {
+      :narrow(slot) => reading(state.start(slot) + first - 0x80, 1, state)
+      :wide(range) => reading((range.start + (first - 0x80) * 256 + second) % 0x10000, 2, state)
+    }
+  }
+
+  next_two = u16((word >> 8) & 0xFFFF)
+  next_three = Int(word >> 8)
+  offset = second % window_size
+  match first {
+    0..=3 => {
+      slot = u8(first)
+      after = if second >= 0x80 { state.with_mode(:narrow(slot)) } else { state }
+      reading(state.start(slot) + offset, 2, after)
+    }
+    codes.near_move_tag => read_move(state, next_two, 3)
+    codes.far_move_tag => read_move(state, next_three, 4)
+    codes.widen_tag => reading(next_two, 3, state.with_mode(:wide(wide_range_of(next_two))))
+    codes.literal_tag => reading(next_two, 3, state)
+    codes.long_literal_tag => reading(next_three, 4, state)
+    first_fixed_tag..=0x1F => {
+      window = (first - first_fixed_tag) * 2 + second / window_size
+      reading(Int(fixed_starts[window]) + offset, 2, state)
+    }
+    else => Reading { char: none, size: 1, state }
+  }
+}
+
+fn read_move(state: State, number: Int, size: CodeSize) -> Reading {
+  require 0 <= number < 1 << 24
+
+  // A position that needs a seventeenth bit is far beyond the last character.
+  position = u16.of(number / window_size) else return Reading { char: none, size, state }
+  reading(Int(position) * window_step + number % window_size, size, state.with_window(position))
+}
+
+fn reading(point: Int, size: CodeSize, state: State) -> Reading {
+  require 0 <= point < 1 << 32
+
+  Reading { char: Char.of(u32(point)), size, state }
+}

@@ -1,0 +1,86 @@
+// A slow, plain reading of FORMAT.md, which shares nothing with the package.
+
+pub data Model { windows: List<Int>, slot: Int, wide_start: Int? }
+
+pub fn Model.new() -> Model {
+  Model { windows: [0xA0, 0x400, 0x600, 0x900], slot: 0, wide_start: none }
+}
+
+pub const fixed_windows: List<Int> = """
+  0000 0080 0100 0180 0200 0280 0300 1E80 0480 0680 0900 2000 2080 2100 3000 3080 3100 FF00
+  2600 2680 2700 2B00 FE00 1F180 1F300 1F380 1F400 1F480 1F500 1F580 1F600 1F680 1F780 1F900
+  1F980 1FA80
+  """.words()
+  .map(word => word.parse_digits(16) else panic("not hexadecimal"))
+
+pub fn is_direct(byte: Int) -> Bool { byte is 0x09..=0x0D | 0x20..=0x7E }
+
+pub fn Model.switch_to(edit self, slot: Int) {
+  @slot = slot
+  @wide_start = none
+}
+
+pub fn Model.move_to(edit self, start: Int) {
+  @windows = [start, @windows[0], @windows[1], @windows[2]]
+  @switch_to(0)
+}
+
+pub fn Model.widen_for(edit self, point: Int) {
+  @slot = 0
+  @wide_start = if point is 0x2C00..=0xABFF { 0x2C00 } else { 0xAC00 }
+}
+
+fn Model.code_size(self, first: Int) -> Int {
+  match first {
+    0x00..=0x03 | 0x0E..=0x1F => 2
+    0x04 | 0x06 | 0x07 => 3
+    0x05 | 0x08 => 4
+    0x80..=0xFF if @wide_start is not none => 2
+    else => 1
+  }
+}
+
+fn Model.read_point(edit self, code: [u8]) -> Int? {
+  first = Int(code[0])
+  var n = 0
+  for byte in reverse code[1..] { n = n * 256 + byte }
+  (rest, offset) = (n / 128, n % 128)
+
+  if is_direct(first) { return first }
+  match first {
+    0x00..=0x03 => {
+      if rest == 1 { @switch_to(first) }
+      @windows[first] + offset
+    }
+    0x04 | 0x05 => {
+      @move_to(rest * 0x20)
+      rest * 0x20 + offset
+    }
+    0x06 => {
+      @widen_for(n)
+      n
+    }
+    0x07 | 0x08 => n
+    0x0E..=0x1F => fixed_windows[(first - 0x0E) * 2 + rest] + offset
+    0x7F => none
+    else => {
+      start = @wide_start else return @windows[@slot] + first - 0x80
+      point = start + (first - 0x80) * 0x100 + n
+      if point > 0xFFFF { point - 0x10000 } else { point }
+    }
+  }
+}
+
+// Returns none for a message that a decoder has to refuse.
+pub fn plain_decode(message: [u8]) -> Text? {
+  if message.starts_with([0x7F]) { return "{try message[1..].utf8()}" }
+
+  var model = Model(), text = "", at = 0
+  while at < message.size {
+    code = try message.slice(at, at + model.code_size(message[at]))
+    text.push_char(try Char.of(u32(try model.read_point(code))))
+    at += code.size
+  }
+
+  text
+}

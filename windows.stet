@@ -1,0 +1,50 @@
+// The state that the writer and the reader of a message keep in step: where the movable windows
+// are, and which of them, or which wide range, is in use. FORMAT.md describes it.
+
+pub const window_size = 128
+pub const window_step = 32
+pub const slot_count = 4
+pub const wide_size = 0x8000
+
+pub type Slot = u8 where it < slot_count
+
+// Where a window starts, in units of window_step.
+pub type Position = u16
+
+// The Hangul range runs up to U+FFFF and carries on from U+0000.
+pub table WideRange | start: u16 {
+  han               | 0x2C00
+  hangul            | 0xAC00
+}
+
+pub type Mode = narrow(Slot) | wide(WideRange)
+
+// The four positions share one word, with slot 0 lowest, so a State fits in two registers.
+pub data State { positions: u64, mode: Mode }
+
+// Latin, Cyrillic, Arabic and Devanagari, at U+00A0, U+0400, U+0600 and U+0900.
+pub const initial_state = State { positions: 0x0048_0030_0020_0005, mode: :narrow(0) }
+
+// Returns the first code point of a slot's window.
+pub fn State.start(self, slot: Slot) -> Int {
+  Int((@positions >> (16 * slot)) & 0xFFFF) * window_step
+}
+
+pub fn State.with_mode(self, mode: Mode) -> State { State { positions: @positions, mode } }
+
+// Puts a window in slot 0 and makes it the mode. The oldest window drops out of the last slot.
+pub fn State.with_window(self, position: Position) -> State {
+  State { positions: (@positions <<% 16) | u64(position), mode: :narrow(0) }
+}
+
+pub fn wide_range_of(point: u16) -> WideRange {
+  if WideRange.han.start <= point < WideRange.hangul.start { :han } else { :hangul }
+}
+
+// The windows that never move. Their order is part of the format.
+pub const fixed_starts: [u32; 36] = [
+  0x0000, 0x0080, 0x0100, 0x0180, 0x0200, 0x0280, 0x0300, 0x1E80, 0x0480, 0x0680, 0x0900, 0x2000,
+  0x2080, 0x2100, 0x3000, 0x3080, 0x3100, 0xFF00, 0x2600, 0x2680, 0x2700, 0x2B00, 0xFE00, 0x1F180,
+  0x1F300, 0x1F380, 0x1F400, 0x1F480, 0x1F500, 0x1F580, 0x1F600, 0x1F680, 0x1F780, 0x1F900,
+  0x1F980, 0x1FA80,
+]
