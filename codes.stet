@@ -2,7 +2,10 @@
 //
 // A code is handled as a word, with its first byte lowest.
 
-import ./windows { State, fixed_starts, wide_range_of, window_size, window_step }
+import ./windows {
+  Position, Slot, State, fixed_starts, fixed_window_of, slot_count, wide_range_of, window_holds,
+  window_size, window_step,
+}
 
 // The first bytes that aren't characters. Those from 0x00 to 0x03 name a slot.
 const near_move_tag = 0x04
@@ -15,11 +18,91 @@ pub const verbatim_tag = 0x7F
 
 pub type CodeSize = Int where 1 <= it <= 4
 
+// A near move has nine bits for its position.
+const near_positions = 512
+
+// What a character's code does to the state. To stay is to use the shortest code that leaves it
+// alone, which may be a shift or a literal.
+pub type Action = stay | switch(Slot) | move(Position) | widen
+
+// A code, and the state after it.
+pub data Code { word: u32, size: CodeSize, state: State }
+
 // `char` is none if the code stands for no character.
 pub data Reading { char: Char?, size: CodeSize, state: State }
 
 // Whether a character's code is its own ASCII byte, in every mode.
 pub fn is_direct(point: Int) -> Bool { 0x20 <= point <= 0x7E or 0x09 <= point <= 0x0D }
+
+// Whether an action leads to a mode that has this character.
+pub fn Action.reaches(self, state: State, point: Int) -> Bool {
+  match self {
+    :stay => true
+    :switch(slot) => state.holds(slot, point)
+    :move(position) => window_holds(Int(position) * window_step, point)
+    :widen => point <= 0xFFFF
+  }
+}
+
+pub inline fn write_code(state: State, char: Char, action: Action) -> Code {
+  require action.reaches(state, Int(char))
+
+  point = Int(char)
+  match action {
+    :stay => staying_code(state, char)
+    :switch(slot) => code(slot, 0x80 + point - state.start(slot), 2, state.with_mode(:narrow(slot)))
+    :move(position) => {
+      number = Int(position) * window_size + point - Int(position) * window_step
+      after = state.with_window(position)
+      if position < near_positions {
+        code(near_move_tag, number, 3, after)
+      } else {
+        code(far_move_tag, number, 4, after)
+      }
+    }
+    :widen => code(widen_tag, point, 3, state.with_mode(:wide(wide_range_of(u16(point)))))
+  }
+}
+
+inline fn staying_code(state: State, char: Char) -> Code {
+  point = Int(char)
+  if is_direct(point) { return code(point, 0, 1, state) }
+
+  match state.mode {
+    :narrow(slot) => if state.holds(slot, point) {
+      return code(0x80 + point - state.start(slot), 0, 1, state)
+    }
+    :wide(range) => if range.holds(point) {
+      number = Int(u16(point) -% range.start)
+      return code(0x80 + number / 256, number % 256, 2, state)
+    }
+  }
+
+  if fixed_window_of(point) is some(window) {
+    return code(
+      first_fixed_tag + window / 2,
+      window % 2 * window_size + point % window_size,
+      2,
+      state,
+    )
+  }
+
+  for slot in 0..slot_count {
+    if state.holds(u8(slot), point) { return code(slot, point - state.start(u8(slot)), 2, state) }
+  }
+
+  if point <= 0xFFFF {
+    code(literal_tag, point, 3, state)
+  } else {
+    code(long_literal_tag, point, 4, state)
+  }
+}
+
+fn code(first: Int, number: Int, size: CodeSize, state: State) -> Code {
+  require 0 <= first < 256, 0 <= number < 1 << 24
+
+  Code { word: u32(first + number * 256), size, state }
+}
 
 // Reads the code at the start of a word, and ignores the bytes after it.
 pub inline fn read_code(state: State, word: u32) -> Reading {

@@ -4,6 +4,14 @@ pub module
 
 import ./codes { read_code, verbatim_tag }
 import ./windows { initial_state }
+import ./writer
+
+// Bytes that aren't UTF-8. Those before `offset` are valid, and no character starts there.
+pub data InvalidText { offset: Size }
+
+InvalidText is Shown {
+  fn text(self) -> Text { "the text isn't valid UTF-8 at byte {@offset}" }
+}
 
 // Why a message can't be read. Each case has the offset of the faulty code in the message.
 pub type Damaged = truncated(Size) | not_a_character(Size)
@@ -17,6 +25,20 @@ Damaged is Shown {
   }
 }
 
+// Returns the message for a text. It's at most one byte longer than the text's UTF-8.
+pub fn encode(text: Str) -> List<u8> {
+  claim result.size <= text.size + 1
+
+  message = writer.write(text, [])
+  if message.size <= text.size + 1 { message } else { concat([[verbatim_tag], text]) }
+}
+
+// Like encode, for bytes that haven't been checked.
+pub fn encode_utf8(bytes: [u8]) -> List<u8> fails InvalidText {
+  if bytes.utf8() is some(text) { return encode(text) }
+  fail InvalidText { offset: first_fault(bytes) }
+}
+
 // Returns the text of a message. There's no checksum, so only impossible codes are noticed.
 pub fn decode(message: [u8]) -> Text fails Damaged {
   if message.first() == verbatim_tag {
@@ -28,7 +50,7 @@ pub fn decode(message: [u8]) -> Text fails Damaged {
 
 fn decode_verbatim(body: [u8]) -> Text fails Damaged {
   if body.utf8() is some(text) { return text }
-  fault = body.find_invalid_utf8() else panic("bytes that aren't UTF-8 have a fault")
+  fault = first_fault(body)
   if fault == body.trim_partial_char().size { fail :truncated(fault + 1) }
   fail :not_a_character(fault + 1)
 }
@@ -53,4 +75,8 @@ fn word_at(message: [u8], offset: Size) -> u32 {
   require offset < message.size
 
   message.le32(offset) else u32.wrap(message[offset..].load_le64_padded())
+}
+
+fn first_fault(bytes: [u8]) -> Size {
+  bytes.find_invalid_utf8() else panic("bytes that aren't UTF-8 have a fault")
 }

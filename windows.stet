@@ -30,11 +30,23 @@ pub fn State.start(self, slot: Slot) -> Int {
   Int((@positions >> (16 * slot)) & 0xFFFF) * window_step
 }
 
+pub fn State.holds(self, slot: Slot, point: Int) -> Bool { window_holds(@start(slot), point) }
+
 pub fn State.with_mode(self, mode: Mode) -> State { State { positions: @positions, mode } }
 
 // Puts a window in slot 0 and makes it the mode. The oldest window drops out of the last slot.
 pub fn State.with_window(self, position: Position) -> State {
   State { positions: (@positions <<% 16) | u64(position), mode: :narrow(0) }
+}
+
+pub fn window_holds(start: Int, point: Int) -> Bool {
+  require 0 <= start < 1 << 21
+
+  start <= point < start + window_size
+}
+
+pub fn WideRange.holds(self, point: Int) -> Bool {
+  u16.of(point) is some(short) and wide_range_of(short) == self
 }
 
 pub fn wide_range_of(point: u16) -> WideRange {
@@ -48,3 +60,12 @@ pub const fixed_starts: [u32; 36] = [
   0x1F300, 0x1F380, 0x1F400, 0x1F480, 0x1F500, 0x1F580, 0x1F600, 0x1F680, 0x1F780, 0x1F900,
   0x1F980, 0x1FA80,
 ]
+
+pub type FixedWindow = u8 where it < 36
+
+// For each run of 128 code points, up to the last fixed window, the fixed window that it is.
+const fixed_by_run: List<FixedWindow?> = List.filled_by(0x20000 / window_size, run => {
+  FixedWindow.of(try fixed_starts.find(u32(run * window_size)))
+})
+
+pub fn fixed_window_of(point: Int) -> FixedWindow? { try fixed_by_run.get(point / window_size) }
