@@ -3,6 +3,7 @@
 pub module
 
 import ./codes { read_code, verbatim_tag }
+import ./planner
 import ./windows { initial_state }
 import ./writer
 
@@ -29,7 +30,7 @@ Damaged is Shown {
 pub fn encode(text: Str) -> List<u8> {
   claim result.size <= text.size + 1
 
-  message = writer.write(text, [])
+  message = writer.write(text, planner.plan(text))
   if message.size <= text.size + 1 { message } else { concat([[verbatim_tag], text]) }
 }
 

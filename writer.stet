@@ -1,21 +1,24 @@
 // Writes a text's codes by following a plan. The plan only decides how long the message is: every
 // plan that can be followed gives a message with the same text.
 
-import ./codes { Action, write_code }
+import ./codes { Action, is_direct, write_code }
 import ./windows { initial_state }
 
-// The action for the character at this byte offset of the text.
-pub data Turn { offset: Size, action: Action }
+// The action for one character. The index counts only the characters that aren't direct.
+pub data Turn { index: Size, action: Action }
 
-// The plan is in order of offset. A character that has no turn leaves the state alone.
+// The plan is in order of index. A character that has no turn leaves the state alone.
 pub fn write(text: Str, plan: [Turn]) -> List<u8> {
-  var message = List<u8>(), state = initial_state, rest = text, turns = plan
+  var message = List<u8>(), state = initial_state, turns = plan, index = 0
   message.reserve(text.size + 4)
-  loop {
-    offset = text.size - rest.size
-    char = rest.next_char() else break
+  for char in text.chars {
+    if is_direct(Int(char)) {
+      message.push(u8(Int(char)))
+      continue
+    }
+
     var action = Action.stay
-    if turns.first() is some(turn) and turn.offset == offset {
+    if turns.first() is some(turn) and turn.index == index {
       action = turn.action
       turns = turns[1..]
     }
@@ -26,6 +29,7 @@ pub fn write(text: Str, plan: [Turn]) -> List<u8> {
     message.put_le32(code.word)
     message.truncate(end)
     state = code.state
+    index += 1
   }
 
   message

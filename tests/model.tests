@@ -84,3 +84,42 @@ pub fn plain_decode(message: [u8]) -> Text? {
 
   text
 }
+
+// Whether any series of codes gives these characters in at most `budget` bytes.
+pub fn Model.can_fit(self, chars: [Char], budget: Int) -> Bool {
+  if budget < chars.size { return false }
+  char = chars.first() else return true
+  @codes_for(Int(char)).any(((size, after)) => after.can_fit(chars[1..], budget - size))
+}
+
+// The size of each code for a character, and the state that it leads to.
+fn Model.codes_for(self, point: Int) -> List<(Int, Model)> {
+  var sizes: List<Int> = [if point <= 0xFFFF { 3 } else { 4 }]
+  if is_direct(point) { sizes.push(1) }
+  if (@windows + fixed_windows).any(start => start <= point < start + 128) { sizes.push(2) }
+  match @wide_start {
+    some(start) => if point <= 0xFFFF and (point - start).floor_mod(0x10000) < 0x8000 {
+      sizes.push(2)
+    }
+    none => if 0 <= point - @windows[@slot] < 128 { sizes.push(1) }
+  }
+
+  var codes: List<(Int, Model)> = [(sizes.min() else panic("there's always a literal"), self)]
+  for slot, start in @windows {
+    var after = self
+    after.switch_to(slot)
+    if start <= point < start + 128 { codes.push((2, after)) }
+  }
+
+  for start in max(0, point - 127)..=point {
+    if start % 0x20 != 0 { continue }
+    var after = self
+    after.move_to(start)
+    codes.push((if start < 0x4000 { 3 } else { 4 }, after))
+  }
+
+  var widened = self
+  widened.widen_for(point)
+  if point <= 0xFFFF { codes.push((3, widened)) }
+  codes
+}

@@ -1,0 +1,132 @@
+// Decides where a message should switch, move a window or go wide, by a beam search.
+//
+// A path is one way to code the text so far. At each character, every path tries the actions that
+// reach it, and only the cheapest few results go on. So the work for a character is bounded, and
+// the plan is good but not always the best.
+
+import ./codes { Action, is_direct, write_code }
+import ./outlook { Outlook }
+import ./windows { State, initial_state, slot_count }
+import ./writer { Turn }
+
+const beam_width = 8
+
+// A path is dropped once it's more than this many bytes behind the cheapest.
+const slack = 2
+
+// Once the trail has this many steps, the search commits to its cheapest path, to bound its memory.
+const trail_limit = 4096
+
+// One turn of a path, and where in the trail its previous one is. Paths share their early steps.
+data Step { turn: Turn, previous: u16? }
+
+// `action` is what the path did for the latest character, which isn't yet in the trail.
+data Path { state: State, cost: Int, last: u16?, action: Action }
+
+// The paths are in order of cost, and there's always at least one between characters.
+type Beam { paths: [Path; beam_width], size: Size } where size <= beam_width
+
+// Returns the turns for writer.write to take.
+pub fn plan(text: Str) -> List<Turn> {
+  // A direct character costs every path one byte, so the search leaves those out.
+  var chars = List<Char>()
+  for char in text.chars {
+    if not is_direct(Int(char)) { chars.push(char) }
+  }
+
+  var turns = List<Turn>(), trail = List<Step>(), beam = Beam.at(initial_state)
+  for index, char in chars {
+    beam = beam.after(char, Outlook(char, chars[index + 1..]))
+    beam.record(index, edit trail)
+    if trail.size >= trail_limit { beam.commit(edit trail, edit turns) }
+  }
+
+  beam.commit(edit trail, edit turns)
+  turns
+}
+
+fn Beam.at(state: State) -> Beam {
+  Beam { paths: [Path { state, cost: 0, last: none, action: :stay }; beam_width], size: 1 }
+}
+
+fn Beam.after(self, char: Char, outlook: Outlook) -> Beam {
+  var next = Beam { paths: @paths, size: 0 }
+  for path in @paths[..@size] { next.branch(path, char, outlook) }
+  next
+}
+
+// Offers each way for a path to code a character.
+fn Beam.branch(edit self, path: Path, char: Char, outlook: Outlook) {
+  point = Int(char)
+  @offer(path.then(char, :stay))
+
+  // Nothing beats one byte, and any change of state can wait for a character that needs it.
+  if path.state.mode is :narrow(slot) and path.state.holds(slot, point) { return }
+
+  for slot in 0..slot_count {
+    if path.state.holds(u8(slot), point) { @offer(path.then(char, :switch(u8(slot)))) }
+  }
+
+  if point <= 0xFFFF { @offer(path.then(char, :widen)) }
+
+  outlook.each_useful_position(path.state, position => @offer(path.then(char, :move(position))))
+}
+
+inline fn Path.then(self, char: Char, action: Action) -> Path {
+  code = write_code(@state, char, action)
+  Path { state: code.state, cost: @cost + code.size, last: @last, action }
+}
+
+// A change of mode adds one byte to a code, so a path that's a byte ahead can do whatever another
+// with the same windows can.
+fn Path.is_as_good_as(self, other: Path) -> Bool {
+  @state.positions == other.state.positions
+    and @cost + Int(@state.mode != other.state.mode) <= other.cost
+}
+
+// Adds a path if it's worth keeping, and drops any that it makes pointless.
+fn Beam.offer(edit self, path: Path) {
+  if @size > 0 and path.cost > @paths[0].cost + slack { return }
+  if @paths[..@size].any(other => other.is_as_good_as(path)) { return }
+
+  var kept = 0
+  for i in 0..@size {
+    other = @paths[i]
+    if other.cost <= path.cost + slack and not path.is_as_good_as(other) {
+      @paths[kept] = other
+      kept += 1
+    }
+  }
+
+  var place = kept
+  while place > 0 and @paths[place - 1].cost > path.cost {
+    if place < beam_width { @paths[place] = @paths[place - 1] }
+    place -= 1
+  }
+
+  if place < beam_width { @paths[place] = path }
+  @size = min(kept + 1, beam_width)
+}
+
+// Adds to the trail the turns that the paths took for this character.
+fn Beam.record(edit self, index: Size, edit trail: List<Step>) {
+  for edit path in @paths[..@size] {
+    if path.action is :stay { continue }
+    trail.push(Step { turn: Turn { index, action: path.action }, previous: path.last })
+    path.last = u16(trail.size - 1)
+  }
+}
+
+// Appends the cheapest path's turns, and starts again from where it ends.
+fn Beam.commit(edit self, edit trail: List<Step>, edit turns: List<Turn>) {
+  first = turns.size
+  var step = @paths[0].last
+  while step is some(at) {
+    turns.push(trail[at].turn)
+    step = trail[at].previous
+  }
+
+  turns[first..].reverse()
+  trail.clear()
+  self = Beam.at(@paths[0].state)
+}
