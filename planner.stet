@@ -6,7 +6,7 @@
 
 import ./codes { Action, is_direct, write_code }
 import ./outlook { Outlook }
-import ./windows { State, initial_state, slot_count }
+import ./windows { State, initial_state, slot_count, window_size }
 import ./writer { Turn }
 
 const beam_width = 8
@@ -30,15 +30,18 @@ type Beam { paths: [Path; beam_width], size: Size } where size <= beam_width
 pub fn plan(text: Str) -> List<Turn> {
   // A direct character costs every path one byte, so the search leaves those out.
   var chars = List<Char>()
+  chars.reserve(text.size / 2)
   for char in text.chars {
     if not is_direct(Int(char)) { chars.push(char) }
   }
 
   var turns = List<Turn>(), trail = List<Step>(), beam = Beam.at(initial_state)
-  for index, char in chars {
-    beam = beam.after(char, Outlook(char, chars[index + 1..]))
+  var index = beam.count_settled(chars)
+  while index < chars.size {
+    beam = beam.after(chars[index], Outlook(chars[index], chars[index + 1..]))
     beam.record(index, edit trail)
     if trail.size >= trail_limit { beam.commit(edit trail, edit turns) }
+    index += 1 + beam.count_settled(chars[index + 1..])
   }
 
   beam.commit(edit trail, edit turns)
@@ -47,6 +50,35 @@ pub fn plan(text: Str) -> List<Turn> {
 
 fn Beam.at(state: State) -> Beam {
   Beam { paths: [Path { state, cost: 0, last: none, action: :stay }; beam_width], size: 1 }
+}
+
+// Counts the leading characters that every path codes in its own mode at the same cost, with no
+// reason to leave it. Most characters of real text are like that, and need no search.
+fn Beam.count_settled(self, chars: [Char]) -> Size {
+  paths = @paths[..@size]
+  if @paths[0].state.mode is :wide(range) {
+    if paths.any(path => path.state.mode != :wide(range)) { return 0 }
+    for i, char in chars {
+      if not range.holds(Int(char)) or has_close_neighbor(char, chars[i + 1..]) { return i }
+    }
+
+    return chars.size
+  }
+
+  var low = 0, high = Int.max_value()
+  for path in paths {
+    :narrow(slot) = path.state.mode else return 0
+    low = max(low, path.state.start(slot))
+    high = min(high, path.state.start(slot) + window_size)
+  }
+
+  chars.find_where(char => not (low <= Int(char) < high)) else chars.size
+}
+
+// Whether a window could hold both a character and one of the next two. If not, leaving a wide mode
+// can wait, since a wide code is no longer than a switch.
+fn has_close_neighbor(char: Char, later: [Char]) -> Bool {
+  later.first_items(2).any(other => (Int(other) - Int(char)).abs() < window_size)
 }
 
 fn Beam.after(self, char: Char, outlook: Outlook) -> Beam {
