@@ -10,14 +10,14 @@ import ./windows { Position, State, slot_count, window_step }
 const lookahead = 32
 
 // Bit i of `rows` is set if one of those characters is in row `first_row + i`.
-pub type Outlook { first_row: Int, rows: u8 }
+pub type Outlook { first_row: Int, rows: Int }
 
 pub fn Outlook.new(char: Char, later: [Char]) -> Outlook {
   first_row = Int(char) / window_step - 3
-  var rows = u8(0)
+  var rows = 0
   for other in later.first_items(lookahead) {
     row = Int(other) / window_step - first_row
-    if 0 <= row < 7 { rows |= u8(1) << row }
+    rows |= Int((row >= 0) & (row < 7)) << (row & 7)  // A branch here would be hard to predict.
   }
 
   Outlook { first_row, rows }
@@ -26,31 +26,47 @@ pub fn Outlook.new(char: Char, later: [Char]) -> Outlook {
 // Visits each window for the character that would serve some later one, unless a window that the
 // state already has, or another that's visited, would serve all the same ones.
 pub inline fn Outlook.each_useful_position(self, state: State, visit: fn(Position)) {
-  if @rows == 0 { return }
-
-  // Of windows that look alike, the aligned one comes first, since most scripts are aligned too.
-  aligned = -@first_row & 3
-  for i in 0..4 {
-    shift = (aligned + i) % 4
-    served = @served_by(shift)
-    var is_useful = served != 0 and @first_row + shift >= 0
-    for j in 0..4 {
-      rival = @served_by((aligned + j) % 4)
-      if served & ~rival == 0 and (served != rival or j < i) { is_useful = false }
+  var shifts = best_shifts[@rows * 4 + (-@first_row & 3)]
+  while shifts != 0 {
+    shift = shifts.trailing_zeros()
+    shifts &= shifts - 1
+    if @first_row + shift >= 0 and not @is_served(state, served_by(@rows, shift)) {
+      visit(u16(@first_row + shift))
     }
-
-    for slot in 0..slot_count {
-      held = state.start(u8(slot)) / window_step - @first_row
-      if 0 <= held < 4 and served & ~@served_by(held) == 0 { is_useful = false }
-    }
-
-    if is_useful { visit(u16(@first_row + shift)) }
   }
 }
 
-// The rows that are in use, of those in the window that starts `shift` rows after the first.
-fn Outlook.served_by(self, shift: Int) -> u8 {
-  require 0 <= shift < 4
+// Whether one of the state's windows holds the character and all of these rows.
+fn Outlook.is_served(self, state: State, wanted: Int) -> Bool {
+  for slot in 0..slot_count {
+    shift = state.start(u8(slot)) / window_step - @first_row
+    if 0 <= shift < 4 and served_by(wanted, shift) == wanted { return true }
+  }
 
-  @rows & (u8(0b1111) << shift)
+  false
 }
+
+const best_shifts: List<u8> = List.filled_by(128 * 4, i => find_best_shifts(i / 4, i % 4))
+
+// Returns a bit for each window that serves some of the rows, and that no other one makes needless.
+// `aligned` is the window that starts at a multiple of 128. It wins a tie, since most scripts start
+// at one too.
+fn find_best_shifts(rows: Int, aligned: Int) -> u8 {
+  order = [aligned, (aligned + 1) % 4, (aligned + 2) % 4, (aligned + 3) % 4]
+  var shifts = u8(0)
+  for rank, shift in order {
+    served = served_by(rows, shift)
+    var is_best = served != 0
+    for rival_rank, rival_shift in order {
+      rival = served_by(rows, rival_shift)
+      if served & rival == served and (served != rival or rival_rank < rank) { is_best = false }
+    }
+
+    if is_best { shifts |= u8(1) << shift }
+  }
+
+  shifts
+}
+
+// Those of the rows that are in the window that starts `shift` rows after the first.
+fn served_by(rows: Int, shift: Int) -> Int { rows & (0b1111 << shift) }
