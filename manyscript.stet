@@ -36,12 +36,22 @@ pub fn encode(text: Str) -> List<u8> {
 
 // Like encode, for bytes that haven't been checked.
 pub fn encode_utf8(bytes: [u8]) -> List<u8> fails InvalidText {
+  claim fails == (not is_utf8(bytes))
+  claim if fails InvalidText { offset } { is_first_fault(bytes, offset) }
+  claim if succeeds { result.size <= bytes.size + 1 }
+
   if bytes.utf8() is some(text) { return encode(text) }
   fail InvalidText { offset: first_fault(bytes) }
 }
 
 // Returns the text of a message. There's no checksum, so only impossible codes are noticed.
 pub fn decode(message: [u8]) -> Text fails Damaged {
+  claim never panics
+  claim terminates
+
+  // A small message can't fill the reader's memory.
+  claim if succeeds { result.size <= 4 * message.size }
+
   if message.first() == verbatim_tag {
     decode_verbatim(message[1..])
   } else {
@@ -76,6 +86,11 @@ fn word_at(message: [u8], offset: Size) -> u32 {
   require offset < message.size
 
   message.le32(offset) else u32.wrap(message[offset..].load_le64_padded())
+}
+
+// Whether everything before an offset is valid UTF-8, and no valid character starts there.
+spec fn is_first_fault(bytes: [u8], offset: Int) -> Bool {
+  0 <= offset < bytes.size and is_utf8(bytes[..offset]) and not utf8_whole(bytes, offset)
 }
 
 fn first_fault(bytes: [u8]) -> Size {
