@@ -44,8 +44,15 @@ pub fn Action.reaches(self, state: State, point: Int) -> Bool {
   }
 }
 
+// Whether a reader in the same state gets this character from a code, and stays in step.
+pub spec fn reads_back(state: State, code: Code, char: Char) -> Bool {
+  read_code(state, code.word) == Reading { char, size: code.size, state: code.state }
+}
+
 pub inline fn write_code(state: State, char: Char, action: Action) -> Code {
   require action.reaches(state, Int(char))
+
+  claim reads_back(state, result, char)
 
   point = Int(char)
   match action {
@@ -65,6 +72,8 @@ pub inline fn write_code(state: State, char: Char, action: Action) -> Code {
 }
 
 inline fn staying_code(state: State, char: Char) -> Code {
+  claim reads_back(state, result, char)
+
   point = Int(char)
   if is_direct(point) { return code(point, 0, 1, state) }
 
@@ -106,6 +115,8 @@ fn code(first: Int, number: Int, size: CodeSize, state: State) -> Code {
 
 // Reads the code at the start of a word, and ignores the bytes after it.
 pub inline fn read_code(state: State, word: u32) -> Reading {
+  claim never panics
+
   first = Int(word & 0xFF)
   if is_direct(first) { return reading(first, 1, state) }
 

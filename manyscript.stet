@@ -3,6 +3,7 @@
 pub module
 
 import ./codes { read_code, verbatim_tag }
+import ./meaning { meaning_of, word_of }
 import ./planner
 import ./windows { initial_state }
 import ./writer
@@ -29,6 +30,7 @@ Damaged is Shown {
 // Returns the message for a text. It's at most one byte longer than the text's UTF-8.
 pub fn encode(text: Str) -> List<u8> {
   claim result.size <= text.size + 1
+  claim text_of(result) == some(text.bytes)
 
   message = writer.write(text, planner.plan(text))
   if message.size <= text.size + 1 { message } else { concat([[verbatim_tag], text]) }
@@ -38,7 +40,9 @@ pub fn encode(text: Str) -> List<u8> {
 pub fn encode_utf8(bytes: [u8]) -> List<u8> fails InvalidText {
   claim fails == (not is_utf8(bytes))
   claim if fails InvalidText { offset } { is_first_fault(bytes, offset) }
-  claim if succeeds { result.size <= bytes.size + 1 }
+  claim if succeeds {
+    result.size <= bytes.size + 1 and text_of(result) == some(bytes)
+  }
 
   if bytes.utf8() is some(text) { return encode(text) }
   fail InvalidText { offset: first_fault(bytes) }
@@ -48,6 +52,7 @@ pub fn encode_utf8(bytes: [u8]) -> List<u8> fails InvalidText {
 pub fn decode(message: [u8]) -> Text fails Damaged {
   claim never panics
   claim terminates
+  claim text_of(message) == if succeeds { some(result.bytes) } else { none }
 
   // A small message can't fill the reader's memory.
   claim if succeeds { result.size <= 4 * message.size }
@@ -59,6 +64,12 @@ pub fn decode(message: [u8]) -> Text fails Damaged {
   }
 }
 
+// The UTF-8 of the text that a message stands for, or none if it's damaged.
+spec fn text_of(message: [u8]) -> [u8]? {
+  if message.first() != verbatim_tag { return (try meaning_of(initial_state, message)).text }
+  if is_utf8(message[1..]) { message[1..] } else { none }
+}
+
 fn decode_verbatim(body: [u8]) -> Text fails Damaged {
   if body.utf8() is some(text) { return text }
   fault = first_fault(body)
@@ -67,10 +78,23 @@ fn decode_verbatim(body: [u8]) -> Text fails Damaged {
 }
 
 fn decode_codes(message: [u8]) -> Text fails Damaged {
+  claim fails == (meaning_of(initial_state, message) is none)
+  claim if succeeds and meaning_of(initial_state, message) is some(whole) {
+    result.bytes == whole.text
+  }
+
   var text = "", state = initial_state
   var offset: Size = 0
   text.reserve(message.size * 3)
   while offset < message.size {
+    invariant offset <= message.size
+    invariant (meaning_of(initial_state, message) is none)
+      == (meaning_of(state, message[offset..]) is none)
+    invariant if meaning_of(initial_state, message) is some(whole)
+        and meaning_of(state, message[offset..]) is some(rest) {
+      whole.text == text.bytes + rest.text
+    }
+
     code = read_code(state, word_at(message, offset))
     if code.size > message.size - offset { fail :truncated(offset) }
     text.push_char(code.char else fail :not_a_character(offset))
@@ -84,6 +108,8 @@ fn decode_codes(message: [u8]) -> Text fails Damaged {
 // Returns the four bytes at an offset, with zeros for any that are past the end.
 fn word_at(message: [u8], offset: Size) -> u32 {
   require offset < message.size
+
+  claim result == word_of(message[offset..])
 
   message.le32(offset) else u32.wrap(message[offset..].load_le64_padded())
 }

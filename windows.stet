@@ -68,4 +68,8 @@ const fixed_by_run: List<FixedWindow?> = List.filled_by(0x20000 / window_size, r
   FixedWindow.of(try fixed_starts.find(u32(run * window_size)))
 })
 
-pub fn fixed_window_of(point: Int) -> FixedWindow? { try fixed_by_run.get(point / window_size) }
+pub fn fixed_window_of(point: Int) -> FixedWindow? {
+  claim if result is some(window) { fixed_starts[window] == point / window_size * window_size }
+
+  try fixed_by_run.get(point / window_size)
+}

@@ -2,6 +2,7 @@
 // plan that can be followed gives a message with the same text.
 
 import ./codes { Action, is_direct, write_code }
+import ./meaning { meaning_of, append_code, append_direct }
 import ./windows { initial_state }
 
 // The action for one character. The index counts only the characters that aren't direct.
@@ -9,10 +10,17 @@ pub data Turn { index: Size, action: Action }
 
 // The plan is in order of index. A character that has no turn leaves the state alone.
 pub fn write(text: Str, plan: [Turn]) -> List<u8> {
+  claim meaning_of(initial_state, result) is some(meaning) and meaning.text == text.bytes
+
   var message = List<u8>(), state = initial_state, turns = plan, index = 0
   message.reserve(text.size + 4)
   for char in text.chars {
+    invariant meaning_of(initial_state, message) is some(done)
+      and done.state == state
+      and done.text + _rest.bytes == text.bytes
+
     if is_direct(Int(char)) {
+      proof append_direct(initial_state, message, state, char)
       message.push(u8(Int(char)))
       continue
     }
@@ -25,6 +33,7 @@ pub fn write(text: Str, plan: [Turn]) -> List<u8> {
 
     // Storing the whole word and dropping what's spare is faster than a loop over its bytes.
     code = write_code(state, char, action)
+    proof append_code(initial_state, message, state, char, code)
     end = message.size + code.size
     message.put_le32(code.word)
     message.truncate(end)

@@ -1,0 +1,99 @@
+// What a series of codes stands for, and the lemmas behind the round trip. The writer and the
+// decoder are each proved against meaning_of. None of this is compiled.
+
+import ./codes { Code, CodeSize, is_direct, read_code, reads_back }
+import ./windows { State }
+
+// A text in UTF-8, and the state after its last character.
+pub spec data Meaning { text: List<u8>, state: State }
+
+// Returns none if a code is cut short or isn't a character.
+pub spec fn meaning_of(state: State, bytes: [u8]) -> Meaning? {
+  decreases bytes.size
+
+  if bytes.size == 0 { return Meaning { text: [], state } }
+  code = read_code(state, word_of(bytes))
+  if code.size > bytes.size { return none }
+  char = try code.char
+  rest = try meaning_of(code.state, bytes[code.size..])
+  Meaning { text: utf8_of(Int(char)) + rest.text, state: rest.state }
+}
+
+// The first four bytes, lowest first, with zeros for any that are missing.
+pub spec fn word_of(bytes: [u8]) -> u32 {
+  u32(
+    byte_at(bytes, 0)
+      + byte_at(bytes, 1) * 0x100
+      + byte_at(bytes, 2) * 0x1_0000
+      + byte_at(bytes, 3) * 0x100_0000
+  )
+}
+
+spec fn byte_at(bytes: [u8], i: Int) -> Int {
+  if 0 <= i < bytes.size { bytes[i] } else { 0 }
+}
+
+pub spec fn bytes_of(word: u32) -> [u8] {
+  [u8.wrap(word), u8.wrap(word >> 8), u8.wrap(word >> 16), u8.wrap(word >> 24)]
+}
+
+spec fn low_bytes(word: u32, count: CodeSize) -> Int {
+  match count {
+    1 => word % 0x100
+    2 => word % 0x1_0000
+    3 => word % 0x100_0000
+    else => word
+  }
+}
+
+proof fn later_bytes_are_ignored(state: State, word: u32, other: u32) {
+  require low_bytes(word, read_code(state, word).size)
+    == low_bytes(other, read_code(state, word).size)
+
+  claim read_code(state, other) == read_code(state, word)
+}
+
+// Codes that follow a whole message are read from the state that it ends in.
+proof fn meanings_join(state: State, front: [u8], back: [u8]) {
+  decreases front.size
+
+  claim if meaning_of(state, front) is some(first)
+      and meaning_of(first.state, back) is some(second) {
+    meaning_of(state, front + back)
+      == Meaning { text: first.text + second.text, state: second.state }
+  }
+
+  if front.size > 0 {
+    code = read_code(state, word_of(front))
+    if code.size <= front.size {
+      later_bytes_are_ignored(state, word_of(front), word_of(front + back))
+      prove (front + back)[code.size..] == front[code.size..] + back
+      meanings_join(code.state, front[code.size..], back)
+    }
+  }
+}
+
+pub proof fn append_code(start: State, message: [u8], state: State, char: Char, code: Code) {
+  require reads_back(state, code, char)
+
+  claim if meaning_of(start, message) is some(before) and before.state == state {
+    meaning_of(start, message + bytes_of(code.word)[..code.size])
+      == Meaning { text: before.text + utf8_of(Int(char)), state: code.state }
+  }
+
+  bytes = bytes_of(code.word)[..code.size]
+  later_bytes_are_ignored(state, code.word, word_of(bytes))
+  prove meaning_of(state, bytes) == Meaning { text: utf8_of(Int(char)), state: code.state }
+  meanings_join(start, message, bytes)
+}
+
+pub proof fn append_direct(start: State, message: [u8], state: State, char: Char) {
+  require is_direct(Int(char))
+
+  claim if meaning_of(start, message) is some(before) and before.state == state {
+    meaning_of(start, message + [u8(Int(char))])
+      == Meaning { text: before.text + utf8_of(Int(char)), state }
+  }
+
+  meanings_join(start, message, [u8(Int(char))])
+}
