@@ -87,7 +87,6 @@ fn decode_codes(message: [u8]) -> Text fails Damaged {
   var offset: Size = 0
   text.reserve(message.size * 3)
   while offset < message.size {
-    invariant offset <= message.size
     invariant (meaning_of(initial_state, message) is none)
       == (meaning_of(state, message[offset..]) is none)
     invariant if meaning_of(initial_state, message) is some(whole)

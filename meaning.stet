@@ -67,7 +67,6 @@ proof fn meanings_join(state: State, front: [u8], back: [u8]) {
     code = read_code(state, word_of(front))
     if code.size <= front.size {
       later_bytes_are_ignored(state, word_of(front), word_of(front + back))
-      prove (front + back)[code.size..] == front[code.size..] + back
       meanings_join(code.state, front[code.size..], back)
     }
   }
