@@ -31,6 +31,7 @@ Damaged is Shown {
 pub fn encode(text: Str) -> List<u8> {
   claim result.size <= text.size + 1
   claim text_of(result) == some(text.bytes)
+  claim terminates
 
   message = writer.write(text, planner.plan(text))
   if message.size <= text.size + 1 { message } else { concat([[verbatim_tag], text]) }

@@ -152,10 +152,11 @@ fn Beam.record(edit self, index: Size, edit trail: List<Step>) {
 // Appends the cheapest path's turns, and starts again from where it ends.
 fn Beam.commit(edit self, edit trail: List<Step>, edit turns: List<Turn>) {
   first = turns.size
-  var step = @paths[0].last
-  while step is some(at) {
-    turns.push(trail[at].turn)
-    step = trail[at].previous
+  var wanted = @paths[0].last
+  for at, step in reverse trail {
+    if wanted != u16(at) { continue }
+    turns.push(step.turn)
+    wanted = step.previous
   }
 
   turns[first..].reverse()

@@ -112,3 +112,12 @@ test "a message doesn't depend on those before it" (before: Text) {
   _ = decode(encode(before))
   expect encode("да") == [0x01, 0xB4, 0xB0] and decode([0xC9]) == "é"
 }
+
+// The planner isn't proved never to panic, so this has it try to place a window on every character.
+test "every character comes back, among its neighbors" {
+  set_time_limit(120s)
+  for start in 0..0x110000 by 0x100 {
+    text = Text.from_chars(List.filled_by(0x100, i => start + i).filter_map(n => Char.of(u32(n))))
+    _ = checked_size(text)
+  }
+}
