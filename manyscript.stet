@@ -33,7 +33,10 @@ pub fn encode(text: Str) -> List<u8> {
   claim text_of(result) == some(text.bytes)
   claim terminates
 
-  message = writer.write(text, planner.plan(text))
+  message = writer.write(text, planner.plan(text)) catch _ {
+    panic("the planner only takes turns that reach their characters")
+  }
+
   if message.size <= text.size + 1 { message } else { concat([[verbatim_tag], text]) }
 }
 

@@ -8,9 +8,14 @@ import ./windows { initial_state }
 // The action for one character. The index counts only the characters that aren't direct.
 pub data Turn { index: Size, action: Action }
 
+// A turn whose action doesn't reach its character, as when the plan was made for another text.
+pub data WrongTurn { index: Size }
+
 // The plan is in order of index. A character that has no turn leaves the state alone.
-pub fn write(text: Str, plan: [Turn]) -> List<u8> {
-  claim meaning_of(initial_state, result) is some(meaning) and meaning.text == text.bytes
+pub fn write(text: Str, plan: [Turn]) -> List<u8> fails WrongTurn {
+  claim if succeeds {
+    meaning_of(initial_state, result) is some(meaning) and meaning.text == text.bytes
+  }
 
   var message = List<u8>(), state = initial_state, turns = plan, index = 0
   message.reserve(text.size + 4)
@@ -27,6 +32,7 @@ pub fn write(text: Str, plan: [Turn]) -> List<u8> {
 
     var action = Action.stay
     if turns.first() is some(turn) and turn.index == index {
+      if not turn.action.reaches(state, Int(char)) { fail WrongTurn { index: turn.index } }
       action = turn.action
       turns = turns[1..]
     }

@@ -5,3 +5,8 @@ test "a plan's turns are taken at their characters" {
   expect write("😀😁", [Turn { index: 0, action: :move(0xFB0) }]) == [0x05, 0x00, 0xD8, 0x07, 0x81]
   expect write("你 好", [Turn { index: 0, action: :widen }]) == [0x06, 0x60, 0x4F, ' ', 0xAD, 0x7D]
 }
+
+test "a turn that doesn't reach its character is refused" {
+  action = each(Action.switch(1), :move(0x1C), :widen)
+  expect write("é😀", [Turn { index: 1, action }]) fails WrongTurn { index: 1 }
+}
