@@ -17,5 +17,10 @@
 3. Text that isn't valid is refused, with the position of the first fault. Valid text never is.
 4. My message can be read by itself, whatever was sent or lost before it.
 5. No bytes that arrive can crash or hang the program that reads them.
-6. In any mixture of writing systems, I pay about a byte for a letter of an alphabet, and two for a
-   character of a large script. Finding that coding takes a bounded effort for each character.
+6. In any mixture of writing systems, I pay about a byte for a letter of most alphabets, and two for
+   a character of a large script. Finding that coding takes a bounded effort for each character.
+
+## Other rules
+- Any valid UTF-8 is text, including U+0000, noncharacters and code points that aren't assigned yet.
+  A byte order mark is kept like any other character.
+- There's no limit on the length of a text.
