@@ -50,9 +50,15 @@ The 36 fixed windows hold what's often needed for just one character. In order, 
     1F600 1F680 1F780 1F900 1F980 1FA80
 
 ## What a decoder refuses
-- A code that's cut short by the end of the message.
-- A code for a surrogate, or for a number above 10FFFF.
-- The byte 7F at the start of any code but the first.
-- A verbatim message whose text isn't UTF-8.
+It stops at the first fault, and gives the offset in the message at which that code starts. In a
+verbatim message, each character's UTF-8 counts as a code, and the first is at offset 1.
+
+| The fault | Its case |
+|-|-|
+| A code that's cut short by the end of the message, whatever the bytes that are there | truncated |
+| A code for a surrogate, or for a number above 10FFFF | not a character |
+| The byte 7F at the start of a code, in a message that isn't verbatim | not a character |
+| A verbatim message that ends with some, but not all, of a character's UTF-8 | truncated |
+| Any other bytes in a verbatim message that aren't UTF-8 | not a character |
 
 Most characters have several codes, and a decoder accepts them all.

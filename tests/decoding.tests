@@ -1,9 +1,14 @@
-import manyscript { decode }
+import manyscript { decode, encode }
 import random
-import ./model { plain_decode }
+import ./model { Verdict, plain_decode }
 
-fn decoded(message: [u8]) -> Text? {
-  some(decode(message)) catch _ { none }
+fn decoded(message: [u8]) -> Verdict {
+  Verdict.text(decode(message)) catch e {
+    match e {
+      :truncated(offset) => :truncated(offset)
+      :not_a_character(offset) => :not_a_character(offset)
+    }
+  }
 }
 
 test "the decoder agrees with the plain one" (message: List<u8>) {
@@ -29,5 +34,32 @@ test "they agree on messages that keep changing the state" (seed: u32) {
     _ = decode(message) catch e {
       if e is :not_a_character(offset) { message.truncate(offset) }
     }
+  }
+}
+
+test "they agree on a real message that's cut anywhere, or has any one byte changed" {
+  text = "Jo: дé да αβγδ 你好吗 가각 😂😂😂😂😂 \u{10FFFF}\u{200D}ሰ"
+  message = each(encode(text), concat([[0x7F], text]))
+  for at in 0..message.size {
+    expect decoded(message[..at]) == plain_decode(message[..at])
+    var changed = copy message
+    for byte in 0..0x100 {
+      changed[at] = u8(byte)
+      expect decoded(changed) == plain_decode(changed)
+    }
+  }
+}
+
+test "they agree on verbatim messages that end in any four bytes from the edges of UTF-8's ranges" {
+  edges: List<u8> = [
+    0x7F, 0x80, 0x8F, 0x90, 0x9F, 0xA0, 0xBF, 0xC1, 0xC2, 0xDF, 0xE0, 0xE1, 0xED, 0xEF, 0xF0, 0xF1,
+    0xF4, 0xF5,
+  ]
+
+  size = each(1..=4)
+  for n in 0..edges.size.pow(size) {
+    ending = List.filled_by(size, i => edges[n / edges.size.pow(i) % edges.size])
+    message = concat([[0x7F], "д", ending])
+    expect decoded(message) == plain_decode(message)
   }
 }

@@ -4,7 +4,7 @@ import ./model { plain_decode }
 fn check_message(text: Str) {
   message = encode(text)
   expect decode(message) == text
-  expect plain_decode(message) == "{text}"
+  expect plain_decode(message) == :text("{text}")
   expect message.size <= text.size + 1
 }
 

@@ -71,18 +71,49 @@ fn Model.read_point(edit self, code: [u8]) -> Int? {
   }
 }
 
-// Returns none for a message that a decoder has to refuse.
-pub fn plain_decode(message: [u8]) -> Text? {
-  if message.starts_with([0x7F]) { return "{try message[1..].utf8()}" }
+// A message's text, or else why a decoder has to refuse it, and at which offset.
+pub type Verdict = text(Text) | truncated(Int) | not_a_character(Int)
+
+pub fn plain_decode(message: [u8]) -> Verdict {
+  if message.starts_with([0x7F]) { return read_verbatim(message) }
 
   var model = Model(), text = "", at = 0
   while at < message.size {
-    code = try message.slice(at, at + model.code_size(message[at]))
-    text.push_char(try Char.of(u32(try model.read_point(code))))
+    code = message.slice(at, at + model.code_size(message[at])) else return :truncated(at)
+    point = model.read_point(code) else return :not_a_character(at)
+    text.push_char(Char.of(u32(point)) else return :not_a_character(at))
     at += code.size
   }
 
-  text
+  :text(text)
+}
+
+fn read_verbatim(message: [u8]) -> Verdict {
+  var text = "", at = 1
+  while at < message.size {
+    char = leading_char(message[at..]) else {
+      return if can_be_completed(message[at..]) { :truncated(at) } else { :not_a_character(at) }
+    }
+
+    text.push_char(char)
+    at += char.utf8_size()
+  }
+
+  :text(text)
+}
+
+fn leading_char(bytes: [u8]) -> Char? {
+  for size in 1..=min(4, bytes.size) {
+    if bytes[..size].utf8() is some(text) { return text.char_list()[0] }
+  }
+
+  none
+}
+
+// Whether more bytes could make these start with a character. Every range that UTF-8 allows for a
+// later byte has 80 or BF in it, so only those two are tried.
+fn can_be_completed(bytes: [u8]) -> Bool {
+  [u8(0x80), 0xBF].any(filler => leading_char(concat([bytes, [filler; 3]])) is not none)
 }
 
 // Whether any series of codes gives these characters in at most `budget` bytes.

@@ -5,7 +5,7 @@ import ./model { Model, plain_decode }
 // Returns the size of a text's message, once both decoders have read it back.
 fn checked_size(text: Str) -> Int {
   message = encode(text)
-  expect decode(message) == text and plain_decode(message) == "{text}"
+  expect decode(message) == text and plain_decode(message) == :text("{text}")
   expect message.size <= text.size + 1
   message.size
 }
