@@ -58,6 +58,9 @@ it one on each line of its standard input.
   dropped or moved. That needs nothing but the message, and holds whatever the search decides.
 - A message is at most one byte longer than its text's UTF-8.
 - `encode_utf8` refuses exactly the bytes that aren't UTF-8, with the offset of the first fault.
+- When `decode` refuses a message, everything before the failure's offset is sound, and the code there
+  has the fault that the failure names. A sound message that has only lost its end is never refused
+  as `:not_a_character`.
 - No bytes can make `decode` panic or loop forever, and it returns at most four bytes for each one.
 - `encode` doesn't loop forever.
 
@@ -71,4 +74,3 @@ so a bug there would be a panic and not a wrong message.
   nine. The figures above were measured by hand.
 - **That the bytes are those of FORMAT.md.** The decoder is compared with a plain one that follows
   that page, and with codes that were worked by hand.
-- **The case and offset in a `Damaged` failure.**

@@ -3,7 +3,7 @@
 pub module
 
 import ./codes { read_code, verbatim_tag }
-import ./meaning { meaning_of, word_of }
+import ./meaning { can_be_completed, extend_prefix, meaning_of, word_of }
 import ./planner
 import ./windows { initial_state }
 import ./writer
@@ -57,6 +57,7 @@ pub fn decode(message: [u8]) -> Text fails Damaged {
   claim never panics
   claim terminates
   claim text_of(message) == if succeeds { some(result.bytes) } else { none }
+  claim if fails problem { is_first_damage(message, problem) }
 
   // A small message can't fill the reader's memory.
   claim if succeeds { result.size <= 4 * message.size }
@@ -74,7 +75,41 @@ spec fn text_of(message: [u8]) -> [u8]? {
   if is_utf8(message[1..]) { message[1..] } else { none }
 }
 
+// Whether a message is sound up to a failure's offset, and the code there has that fault.
+spec fn is_first_damage(message: [u8], problem: Damaged) -> Bool {
+  if message.first() == verbatim_tag {
+    is_first_verbatim_damage(message[1..], problem)
+  } else {
+    is_first_code_damage(message, problem)
+  }
+}
+
+spec fn is_first_code_damage(message: [u8], problem: Damaged) -> Bool {
+  offset = offset_of(problem)
+  if offset >= message.size { return false }
+  before = meaning_of(initial_state, message[..offset]) else return false
+  code = read_code(before.state, word_of(message[offset..]))
+  is_whole = offset + code.size <= message.size
+  match problem {
+    :truncated(_) => not is_whole
+    :not_a_character(_) => is_whole and code.char is none
+  }
+}
+
+spec fn is_first_verbatim_damage(body: [u8], problem: Damaged) -> Bool {
+  fault = offset_of(problem) - 1
+  is_first_fault(body, fault) and (problem is :truncated(_)) == can_be_completed(body[fault..])
+}
+
+spec fn offset_of(problem: Damaged) -> Int {
+  match problem {
+    :truncated(offset) | :not_a_character(offset) => offset
+  }
+}
+
 fn decode_verbatim(body: [u8]) -> Text fails Damaged {
+  claim if fails problem { is_first_verbatim_damage(body, problem) }
+
   if body.utf8() is some(text) { return text }
   fault = first_fault(body)
   if fault == body.trim_partial_char().size { fail :truncated(fault + 1) }
@@ -87,6 +122,8 @@ fn decode_codes(message: [u8]) -> Text fails Damaged {
     result.bytes == whole.text
   }
 
+  claim if fails problem { is_first_code_damage(message, problem) }
+
   var text = "", state = initial_state
   var offset: Size = 0
   text.reserve(message.size * 3)
@@ -98,9 +135,12 @@ fn decode_codes(message: [u8]) -> Text fails Damaged {
       whole.text == text.bytes + rest.text
     }
 
+    invariant meaning_of(initial_state, message[..offset]) is some(done) and done.state == state
+
     code = read_code(state, word_at(message, offset))
     if code.size > message.size - offset { fail :truncated(offset) }
     text.push_char(code.char else fail :not_a_character(offset))
+    proof extend_prefix(initial_state, message, offset, state)
     state = code.state
     offset += code.size
   }

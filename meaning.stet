@@ -1,5 +1,6 @@
-// What a series of codes stands for, and the lemmas behind the round trip. The writer and the
-// decoder are each proved against meaning_of. None of this is compiled.
+// What a series of codes stands for, and the lemmas behind the round trip and the decoder's
+// failures. The writer and the decoder are each proved against meaning_of. None of this is
+// compiled.
 
 import ./codes { Code, CodeSize, is_direct, read_code, reads_back }
 import ./windows { State }
@@ -95,4 +96,96 @@ pub proof fn append_direct(start: State, message: [u8], state: State, char: Char
   }
 
   meanings_join(start, message, [u8(Int(char))])
+}
+
+// A sound part of a message is still sound with the next code, if that's whole and is a character.
+pub proof fn extend_prefix(start: State, message: [u8], offset: Int, state: State) {
+  require 0 <= offset < message.size
+  require meaning_of(start, message[..offset]) is some(before) and before.state == state
+
+  spec code = read_code(state, word_of(message[offset..]))
+  claim if offset + code.size <= message.size and code.char is not none {
+    meaning_of(start, message[..offset + code.size]) is some(after) and after.state == code.state
+  }
+
+  if offset + code.size <= message.size and code.char is not none {
+    bytes = message[offset..offset + code.size]
+    later_bytes_are_ignored(state, word_of(message[offset..]), word_of(bytes))
+    prove meaning_of(state, bytes) is some(one) and one.state == code.state
+    prove message[..offset + code.size] == message[..offset] + bytes
+    meanings_join(start, message[..offset], bytes)
+  }
+}
+
+// What follows a sound part of a sound message is sound too.
+proof fn meanings_split(state: State, message: [u8], offset: Int) {
+  require 0 <= offset <= message.size
+  decreases offset
+
+  claim if meaning_of(state, message) is not none
+      and meaning_of(state, message[..offset]) is some(before) {
+    meaning_of(before.state, message[offset..]) is not none
+  }
+
+  if offset > 0 {
+    code = read_code(state, word_of(message[..offset]))
+    if code.size <= offset {
+      later_bytes_are_ignored(state, word_of(message[..offset]), word_of(message))
+      meanings_split(code.state, message[code.size..], offset - code.size)
+    }
+  }
+}
+
+// If a sound message is cut at `size`, a code that's still whole is still a character.
+pub proof fn cut_code_is_char(start: State, message: [u8], offset: Int, size: Int) {
+  require 0 <= offset < size <= message.size
+
+  claim if meaning_of(start, message) is not none
+      and meaning_of(start, message[..offset]) is some(before) {
+    code = read_code(before.state, word_of(message[offset..size]))
+    offset + code.size > size or code.char is not none
+  }
+
+  meanings_split(start, message, offset)
+  if meaning_of(start, message[..offset]) is some(before) {
+    if offset + read_code(before.state, word_of(message[offset..size])).size <= size {
+      later_bytes_are_ignored(
+        before.state,
+        word_of(message[offset..size]),
+        word_of(message[offset..]),
+      )
+    }
+  }
+}
+
+// Whether more bytes could make these start with a character. Every range that UTF-8 allows for a
+// later byte has 0x80 or 0xBF in it.
+pub spec fn can_be_completed(bytes: [u8]) -> Bool {
+  utf8_whole(bytes + [0x80, 0x80, 0x80], 0) or utf8_whole(bytes + [0xBF, 0xBF, 0xBF], 0)
+}
+
+// If valid UTF-8 is cut at `size`, what's left of a character can be completed.
+pub proof fn cut_char_can_be_completed(bytes: [u8], offset: Int, size: Int) {
+  claim if 0 <= offset < size <= bytes.size and is_utf8(bytes) and is_utf8(bytes[..offset]) {
+    can_be_completed(bytes[offset..size])
+  }
+
+  if 0 <= offset < size <= bytes.size and is_utf8(bytes) and is_utf8(bytes[..offset]) {
+    skip_valid_prefix(bytes, offset)
+    utf8_rest(bytes[offset..])
+  }
+}
+
+proof fn skip_valid_prefix(bytes: [u8], offset: Int) {
+  require 0 <= offset <= bytes.size, is_utf8(bytes), is_utf8(bytes[..offset])
+  decreases offset
+
+  claim is_utf8(bytes[offset..])
+
+  if offset > 0 {
+    utf8_rest(bytes)
+    utf8_rest(bytes[..offset])
+    width = utf8_width(bytes[0])
+    skip_valid_prefix(bytes[width..], offset - width)
+  }
 }
