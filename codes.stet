@@ -44,6 +44,16 @@ pub fn Action.reaches(self, state: State, point: Int) -> Bool {
   }
 }
 
+// The state after an action that reaches its character.
+pub spec fn Action.applied(self, state: State, point: Int) -> State {
+  match self {
+    :stay => state
+    :switch(slot) => state.with_mode(:narrow(slot))
+    :move(position) => state.with_window(position)
+    :widen => state.with_mode(:wide(wide_range_of(u16.wrap(point))))
+  }
+}
+
 // Whether a reader in the same state gets this character from a code, and stays in step.
 pub spec fn reads_back(state: State, code: Code, char: Char) -> Bool {
   read_code(state, code.word) == Reading { char, size: code.size, state: code.state }
@@ -53,6 +63,7 @@ pub inline fn write_code(state: State, char: Char, action: Action) -> Code {
   require action.reaches(state, Int(char))
 
   claim reads_back(state, result, char)
+  claim result.state == action.applied(state, Int(char))
 
   point = Int(char)
   match action {
