@@ -62,11 +62,8 @@ it one on each line of its standard input.
   has the fault that the failure names. A sound message that has only lost its end is never refused
   as `:not_a_character`.
 - No bytes can make `decode` panic or loop forever, and it returns at most four bytes for each one.
-- `encode` doesn't loop forever.
-
-The first three are about calls of the encoder that return. That it never panics is only tested, on
-every character and on generated mixtures. Each step of the search's plan is checked as it's written,
-so a bug there would be a panic and not a wrong message.
+- No text can make `encode` panic or loop forever, and no bytes can do so to `encode_utf8`. So every
+  valid text gets a message.
 
 ## What's only tested
 - **That messages are compact.** The search is bounded, so it can miss the shortest coding. It's

@@ -31,6 +31,7 @@ Damaged is Shown {
 pub fn encode(text: Str) -> List<u8> {
   claim result.size <= text.size + 1
   claim text_of(result) == some(text.bytes)
+  claim never panics
   claim terminates
 
   message = writer.write(text, planner.plan(text)) catch _ {
@@ -42,6 +43,7 @@ pub fn encode(text: Str) -> List<u8> {
 
 // Like encode, for bytes that haven't been checked.
 pub fn encode_utf8(bytes: [u8]) -> List<u8> fails InvalidText {
+  claim never panics
   claim fails == (not is_utf8(bytes))
   claim if fails InvalidText { offset } { is_first_fault(bytes, offset) }
   claim if succeeds {

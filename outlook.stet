@@ -11,8 +11,14 @@ const lookahead = 32
 
 // Bit i of `rows` is set if one of those characters is in row `first_row + i`.
 pub type Outlook { first_row: Int, rows: Int }
+  claim -3 <= @first_row < 0x11_0000 / window_step, 0 <= @rows < 128
+
+pub spec fn Outlook.is_for(self, char: Char) -> Bool { @first_row == Int(char) / window_step - 3 }
 
 pub fn Outlook.new(char: Char, later: [Char]) -> Outlook {
+  claim never panics
+  claim result.is_for(char)
+
   first_row = Int(char) / window_step - 3
   var rows = 0
   for other in later.first_items(lookahead) {
@@ -46,12 +52,15 @@ fn Outlook.is_served(self, state: State, wanted: Int) -> Bool {
   false
 }
 
-const best_shifts: List<u8> = List.filled_by(128 * 4, i => find_best_shifts(i / 4, i % 4))
+// A bit for each of the four windows that hold the character.
+type Shifts = u8 where it < 16
+
+const best_shifts: List<Shifts> = List.filled_by(128 * 4, i => find_best_shifts(i / 4, i % 4))
 
 // Returns a bit for each window that serves some of the rows, and that no other one makes needless.
 // `aligned` is the window that starts at a multiple of 128. It wins a tie, since most scripts start
 // at one too.
-fn find_best_shifts(rows: Int, aligned: Int) -> u8 {
+fn find_best_shifts(rows: Int, aligned: Int) -> Shifts {
   order = [aligned, (aligned + 1) % 4, (aligned + 2) % 4, (aligned + 3) % 4]
   var shifts = u8(0)
   for rank, shift in order {

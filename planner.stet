@@ -4,10 +4,12 @@
 // reach it, and only the cheapest few results go on. So the work for a character is bounded, and
 // the plan is good but not always the best.
 
+part proofs/planner
+
 import ./codes { Action, is_direct, write_code }
 import ./outlook { Outlook }
 import ./windows { State, initial_state, slot_count, window_size }
-import ./writer { Turn }
+import ./writer { Turn, fits, indexed_chars, state_after }
 
 const beam_width = 8
 
@@ -18,33 +20,48 @@ const slack = 2
 const trail_limit = 4096
 
 // One turn of a path, and where in the trail its previous one is. Paths share their early steps.
-data Step { turn: Turn, previous: u16? }
+data Step { turn: Turn, previous: u16?, state: ProofOnly<State> }
 
 // `action` is what the path did for the latest character, which isn't yet in the trail.
-data Path { state: State, cost: Int, last: u16?, action: Action }
+data Path { state: State, cost: Size, last: u16?, action: Action }
 
 // The paths are in order of cost, and there's always at least one between characters.
 type Beam { paths: [Path; beam_width], size: Size } where size <= beam_width
 
 // Returns the turns for writer.write to take.
 pub fn plan(text: Str) -> List<Turn> {
+  claim never panics
+  claim fits(result, text)
+
   // A direct character costs every path one byte, so the search leaves those out.
   var chars = List<Char>()
   chars.reserve(text.size / 2)
   for char in text.chars {
+    invariant chars + indexed_chars(_rest) == indexed_chars(text)
+
     if not is_direct(Int(char)) { chars.push(char) }
   }
 
   var turns = List<Turn>(), trail = List<Step>(), beam = Beam.at(initial_state)
   var index = beam.count_settled(chars)
+  spec var origin = Origin { chars, state: initial_state }
   while index < chars.size {
+    invariant 0 <= index <= chars.size and trail.size < trail_limit and beam.size > 0
+    invariant origin.chars == chars and origin.is_reached_by(turns)
+    invariant origin.explains(trail) and beam.is_recorded_in(trail, origin)
+    invariant beam.costs_at_most(4 * index)
+
     beam = beam.after(chars[index], Outlook(chars[index], chars[index + 1..]))
-    beam.record(index, edit trail)
-    if trail.size >= trail_limit { beam.commit(edit trail, edit turns) }
+    beam.record(index, edit trail, proof_only(origin))
+    if trail.size >= trail_limit {
+      beam.commit(edit trail, edit turns, proof_only(origin))
+      spec origin = Origin { chars, state: beam.paths[0].state }
+    }
+
     index += 1 + beam.count_settled(chars[index + 1..])
   }
 
-  beam.commit(edit trail, edit turns)
+  beam.commit(edit trail, edit turns, proof_only(origin))
   turns
 }
 
@@ -55,6 +72,9 @@ fn Beam.at(state: State) -> Beam {
 // Counts the leading characters that every path codes in its own mode at the same cost, with no
 // reason to leave it. Most characters of real text are like that, and need no search.
 fn Beam.count_settled(self, chars: [Char]) -> Size {
+  claim never panics
+  claim result <= chars.size
+
   paths = @paths[..@size]
   if @paths[0].state.mode is :wide(range) {
     if paths.any(path => path.state.mode != :wide(range)) { return 0 }
@@ -82,13 +102,35 @@ fn has_close_neighbor(char: Char, later: [Char]) -> Bool {
 }
 
 fn Beam.after(self, char: Char, outlook: Outlook) -> Beam {
+  proved require outlook.is_for(char), @costs_at_most(1 << 55)
+
+  claim never panics
+  claim if @size > 0 { result.size > 0 }
+  claim every path in result.live() {
+    any parent in @live() { path.follows(parent, char) }
+  }
+
   var next = Beam { paths: @paths, size: 0 }
-  for path in @paths[..@size] { next.branch(path, char, outlook) }
+  for i, path in @paths[..@size] {
+    invariant i == 0 or next.size > 0
+    invariant every child in next.live() {
+      any parent in @live() { child.follows(parent, char) }
+    }
+
+    next.branch(path, char, outlook)
+  }
+
   next
 }
 
 // Offers each way for a path to code a character.
 fn Beam.branch(edit self, path: Path, char: Char, outlook: Outlook) {
+  proved require outlook.is_for(char), path.cost <= 1 << 55
+
+  claim never panics
+  claim @size > 0
+  claim every child in @live() { child.follows(path, char) or (old self).live().has(child) }
+
   point = Int(char)
   @offer(path.then(char, :stay))
 
@@ -118,6 +160,10 @@ fn Path.is_as_good_as(self, other: Path) -> Bool {
 
 // Adds a path if it's worth keeping, and drops any that it makes pointless.
 fn Beam.offer(edit self, path: Path) {
+  claim never panics
+  claim @size > 0
+  claim every other in @live() { other == path or (old self).live().has(other) }
+
   if @size > 0 and path.cost > @paths[0].cost + slack { return }
   if @paths[..@size].any(other => other.is_as_good_as(path)) { return }
 
@@ -141,25 +187,56 @@ fn Beam.offer(edit self, path: Path) {
 }
 
 // Adds to the trail the turns that the paths took for this character.
-fn Beam.record(edit self, index: Size, edit trail: List<Step>) {
+fn Beam.record(edit self, index: Size, edit trail: List<Step>, origin: ProofOnly<Origin>) {
+  proved require trail.size < trail_limit, origin.explains(trail)
+  proved require every path in @live() { path.is_pending(index, trail, origin) }
+
+  claim never panics
+  claim @size == old @size, trail.size <= old trail.size + beam_width
+  claim every i in 0..@size { @paths[i].cost == old @paths[i].cost }
+  claim origin.explains(trail) and @is_recorded_in(trail, origin)
+
   for edit path in @paths[..@size] {
     if path.action is :stay { continue }
-    trail.push(Step { turn: Turn { index, action: path.action }, previous: path.last })
+    trail.push(Step {
+      turn: Turn { index, action: path.action },
+      previous: path.last,
+      state: proof_only(path.state),
+    })
+
     path.last = u16(trail.size - 1)
   }
 }
 
 // Appends the cheapest path's turns, and starts again from where it ends.
-fn Beam.commit(edit self, edit trail: List<Step>, edit turns: List<Turn>) {
+fn Beam.commit(
+  edit self,
+  edit trail: List<Step>,
+  edit turns: List<Turn>,
+  origin: ProofOnly<Origin>,
+) {
+  proved require @size > 0, trail.size < trail_limit + beam_width
+  proved require origin.is_reached_by(turns), origin.explains(trail), @is_recorded_in(trail, origin)
+
+  claim never panics
+  claim self == Beam.at(old @paths[0].state) and trail.is_empty()
+  claim Origin { chars: origin.chars, state: @paths[0].state }.is_reached_by(turns)
+
   first = turns.size
   var wanted = @paths[0].last
   for at, step in reverse trail {
+    invariant first <= turns.size and turns[..first] == old turns
+    invariant if wanted is some(next) { next < at }
+    invariant origin.state_at(trail, wanted) is some(state)
+      and state_after(state, origin.chars, turns[first..].reversed()) == some(@paths[0].state)
+
     if wanted != u16(at) { continue }
     turns.push(step.turn)
     wanted = step.previous
   }
 
   turns[first..].reverse()
+  proof turns_join(initial_state, origin.chars, old turns, turns[first..])
   trail.clear()
   self = Beam.at(@paths[0].state)
 }

@@ -6,6 +6,8 @@ import ./windows { initial_state }
 
 // Decoding a text's message succeeds, and gives that text.
 pub fn text_comes_back(text: Str) -> Bool {
+  claim never panics
+  claim terminates
   claim succeeds and result
 
   decode(encode(text)) == text
@@ -13,6 +15,8 @@ pub fn text_comes_back(text: Str) -> Bool {
 
 // The same goes for any bytes that encode_utf8 accepts.
 pub fn accepted_bytes_come_back(bytes: [u8]) -> Bool {
+  claim never panics
+  claim terminates
   claim succeeds and result
 
   message = encode_utf8(bytes) catch _ { return true }

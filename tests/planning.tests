@@ -113,7 +113,7 @@ test "a message doesn't depend on those before it" (before: Text) {
   expect encode("да") == [0x01, 0xB4, 0xB0] and decode([0xC9]) == "é"
 }
 
-// The planner isn't proved never to panic, so this has it try to place a window on every character.
+// This has the planner try to place a window on every character, for the plain decoder to read.
 test "every character comes back, among its neighbors" {
   set_time_limit(120s)
   for start in 0..0x110000 by 0x100 {
