@@ -61,9 +61,11 @@ it one on each line of its standard input.
 - When `decode` refuses a message, everything before the failure's offset is sound, and the code there
   has the fault that the failure names. A sound message that has only lost its end is never refused
   as `:not_a_character`.
-- No bytes can make `decode` panic or loop forever, and it returns at most four bytes for each one.
-- No text can make `encode` panic or loop forever, and no bytes can do so to `encode_utf8`. So every
-  valid text gets a message.
+- No bytes can make `decode` panic, and it returns at most four bytes for each one.
+- No text can make `encode` panic, and no bytes can do so to `encode_utf8`. So every valid text gets
+  a message.
+- The effort for each character is bounded. Encoding n bytes takes at most 3,000 × (n + 1) steps, and
+  decoding n bytes at most 10 × (n + 1). A step is about one pass of a loop.
 
 ## What's only tested
 - **That messages are compact.** The search is bounded, so it can miss the shortest coding. It's

@@ -2,6 +2,7 @@
 
 pub module
 
+import cost
 import ./codes { read_code, verbatim_tag }
 import ./meaning { can_be_completed, extend_prefix, meaning_of, word_of }
 import ./planner
@@ -33,6 +34,7 @@ pub fn encode(text: Str) -> List<u8> {
   claim text_of(result) == some(text.bytes)
   claim never panics
   claim terminates
+  claim cost.steps() <= 2800 * (text.size + 1)
 
   message = writer.write(text, planner.plan(text)) catch _ {
     panic("the planner only takes turns that reach their characters")
@@ -44,6 +46,7 @@ pub fn encode(text: Str) -> List<u8> {
 // Like encode, for bytes that haven't been checked.
 pub fn encode_utf8(bytes: [u8]) -> List<u8> fails InvalidText {
   claim never panics
+  claim cost.steps() <= 3000 * (bytes.size + 1)
   claim fails == (not is_utf8(bytes))
   claim if fails InvalidText { offset } { is_first_fault(bytes, offset) }
   claim if succeeds {
@@ -58,6 +61,7 @@ pub fn encode_utf8(bytes: [u8]) -> List<u8> fails InvalidText {
 pub fn decode(message: [u8]) -> Text fails Damaged {
   claim never panics
   claim terminates
+  claim cost.steps() <= 10 * (message.size + 1)
   claim text_of(message) == if succeeds { some(result.bytes) } else { none }
   claim if fails problem { is_first_damage(message, problem) }
 
