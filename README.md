@@ -64,12 +64,13 @@ it one on each line of its standard input.
 - No bytes can make `decode` panic, and it returns at most four bytes for each one.
 - No text can make `encode` panic, and no bytes can do so to `encode_utf8`. So every valid text gets
   a message.
-- The effort for each character is bounded. Encoding n bytes takes at most 3,000 × (n + 1) steps, and
+- The effort for each character is bounded. Encoding n bytes takes at most 3,500 × (n + 1) steps, and
   decoding n bytes at most 10 × (n + 1). A step is about one pass of a loop.
 
 ## What's only tested
 - **That messages are compact.** The search is bounded, so it can miss the shortest coding. It's
   compared with an exhaustive search on sample messages, and on every four characters from a set of
-  nine. The figures above were measured by hand.
+  nine. After generated mixtures, a run in any of 22 scripts has to cost one byte a letter, or two
+  for a large script, and at most 8 more. The figures above were measured by hand.
 - **That the bytes are those of FORMAT.md.** The decoder is compared with a plain one that follows
   that page, and with codes that were worked by hand.

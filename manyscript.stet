@@ -34,7 +34,7 @@ pub fn encode(text: Str) -> List<u8> {
   claim text_of(result) == some(text.bytes)
   claim never panics
   claim terminates
-  claim cost.steps() <= 2800 * (text.size + 1)
+  claim cost.steps() <= 3400 * (text.size + 1)
 
   message = writer.write(text, planner.plan(text)) catch _ {
     panic("the planner only takes turns that reach their characters")
@@ -46,7 +46,7 @@ pub fn encode(text: Str) -> List<u8> {
 // Like encode, for bytes that haven't been checked.
 pub fn encode_utf8(bytes: [u8]) -> List<u8> fails InvalidText {
   claim never panics
-  claim cost.steps() <= 3000 * (bytes.size + 1)
+  claim cost.steps() <= 3500 * (bytes.size + 1)
   claim fails == (not is_utf8(bytes))
   claim if fails InvalidText { offset } { is_first_fault(bytes, offset) }
   claim if succeeds {

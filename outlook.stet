@@ -46,6 +46,14 @@ pub inline fn Outlook.each_useful_position(self, state: State, visit: fn(Positio
   }
 }
 
+// Counts the rows of later characters that a state's mode codes in one byte, if it does so for this
+// character too.
+pub fn Outlook.count_served(self, state: State) -> Int {
+  :narrow(slot) = state.mode else return 0
+  shift = state.start(slot) / window_step - @first_row
+  if 0 <= shift < 4 { served_by(@rows, shift).count_ones() } else { 0 }
+}
+
 // Whether one of the state's windows holds the character and all of these rows.
 fn Outlook.is_served(self, state: State, wanted: Int) -> Bool {
   for slot in 0..slot_count {

@@ -35,7 +35,7 @@ type Beam { paths: [Path; beam_width], size: Size } where size <= beam_width
 // Returns the turns for writer.write to take.
 pub fn plan(text: Str) -> List<Turn> {
   claim never panics
-  claim cost.steps() <= 2750 * text.size + 100
+  claim cost.steps() <= 3360 * text.size + 100
   claim fits(result, text)
 
   // A direct character costs every path one byte, so the search leaves those out.
@@ -55,7 +55,7 @@ pub fn plan(text: Str) -> List<Turn> {
     invariant origin.chars == chars and origin.is_reached_by(turns)
     invariant origin.explains(trail) and beam.is_recorded_in(trail, origin)
     invariant beam.costs_at_most(4 * index)
-    invariant cost.steps() + 2 * trail.size <= text.size + 2700 * index + 50
+    invariant cost.steps() + 2 * trail.size <= text.size + 3350 * index + 50
 
     beam = beam.after(chars[index], Outlook(chars[index], chars[index + 1..]))
     beam.record(index, edit trail, proof_only(origin))
@@ -112,7 +112,7 @@ fn Beam.after(self, char: Char, outlook: Outlook) -> Beam {
   proved require outlook.is_for(char), @costs_at_most(1 << 55)
 
   claim never panics
-  claim cost.steps() <= 2600
+  claim cost.steps() <= 3250
   claim if @size > 0 { result.size > 0 }
   claim every path in result.live() {
     any parent in @live() { path.follows(parent, char) }
@@ -136,23 +136,26 @@ fn Beam.branch(edit self, path: Path, char: Char, outlook: Outlook) {
   proved require outlook.is_for(char), path.cost <= 1 << 55
 
   claim never panics
-  claim cost.steps() <= 320
+  claim cost.steps() <= 400
   claim @size > 0
   claim every child in @live() { child.follows(path, char) or (old self).live().has(child) }
 
   point = Int(char)
-  @offer(path.then(char, :stay))
+  @offer(path.then(char, :stay), outlook)
 
   // Nothing beats one byte, and any change of state can wait for a character that needs it.
   if path.state.mode is :narrow(slot) and path.state.holds(slot, point) { return }
 
   for slot in 0..slot_count {
-    if path.state.holds(u8(slot), point) { @offer(path.then(char, :switch(u8(slot)))) }
+    if path.state.holds(u8(slot), point) { @offer(path.then(char, :switch(u8(slot))), outlook) }
   }
 
-  if point <= 0xFFFF { @offer(path.then(char, :widen)) }
+  if point <= 0xFFFF { @offer(path.then(char, :widen), outlook) }
 
-  outlook.each_useful_position(path.state, position => @offer(path.then(char, :move(position))))
+  outlook.each_useful_position(
+    path.state,
+    position => @offer(path.then(char, :move(position)), outlook),
+  )
 }
 
 inline fn Path.then(self, char: Char, action: Action) -> Path {
@@ -168,9 +171,9 @@ fn Path.is_as_good_as(self, other: Path) -> Bool {
 }
 
 // Adds a path if it's worth keeping, and drops any that it makes pointless.
-fn Beam.offer(edit self, path: Path) {
+inline fn Beam.offer(edit self, path: Path, outlook: Outlook) {
   claim never panics
-  claim cost.steps() <= 24
+  claim cost.steps() <= 32
   claim @size > 0
   claim every other in @live() { other == path or (old self).live().has(other) }
 
@@ -186,14 +189,47 @@ fn Beam.offer(edit self, path: Path) {
     }
   }
 
-  var place = kept
+  @size = kept
+  if kept < beam_width { @insert(path) } else { @squeeze_in(path, outlook) }
+}
+
+// Adds a path after those that cost no more.
+inline fn Beam.insert(edit self, path: Path) {
+  require @size < beam_width
+
+  claim @size == old @size + 1
+  claim every other in @live() { other == path or (old self).live().has(other) }
+
+  var place = @size
   while place > 0 and @paths[place - 1].cost > path.cost {
-    if place < beam_width { @paths[place] = @paths[place - 1] }
+    @paths[place] = @paths[place - 1]
     place -= 1
   }
 
-  if place < beam_width { @paths[place] = path }
-  @size = min(kept + 1, beam_width)
+  @paths[place] = path
+  @size += 1
+}
+
+// Adds a path to a full beam, and drops the costliest. But if that one's window suits the coming
+// characters better than any other's, the next costliest goes. A move costs more at first than a
+// shift or a wide code, so paths that tie could otherwise shut it out for a whole run of letters.
+fn Beam.squeeze_in(edit self, path: Path, outlook: Outlook) {
+  require @size == beam_width
+
+  claim @size == beam_width
+  claim every other in @live() { other == path or (old self).live().has(other) }
+
+  var costliest = path
+  if path.cost < @paths[beam_width - 1].cost {
+    costliest = @paths[beam_width - 1]
+    @size -= 1
+    @insert(path)
+  }
+
+  served = outlook.count_served(costliest.state)
+  if @paths.all(other => outlook.count_served(other.state) < served) {
+    @paths[beam_width - 1] = costliest
+  }
 }
 
 // Adds to the trail the turns that the paths took for this character.

@@ -1,0 +1,83 @@
+// What a sender pays in any mixture of writing systems. The prices come from rule 6 in NOTES.md,
+// and not from the search.
+
+import manyscript { encode }
+import random
+
+// `price` is the number of bytes for each character.
+table Script | first: Int | last: Int | price: Int {
+  latin      | 0x00C0     | 0x00FF    | 1
+  greek      | 0x0386     | 0x03CE    | 1
+  cyrillic   | 0x0400     | 0x045F    | 1
+  armenian   | 0x0531     | 0x0587    | 1
+  hebrew     | 0x05D0     | 0x05EA    | 1
+  arabic     | 0x0621     | 0x0652    | 1
+  devanagari | 0x0901     | 0x097F    | 1
+  bengali    | 0x0981     | 0x09FA    | 1
+  tamil      | 0x0B82     | 0x0BFA    | 1
+  sinhala    | 0x0D82     | 0x0DF4    | 1
+  thai       | 0x0E01     | 0x0E5B    | 1
+  myanmar    | 0x1000     | 0x104F    | 1
+  georgian   | 0x10D0     | 0x10FF    | 1
+  khmer      | 0x1780     | 0x17E9    | 1
+  hiragana   | 0x3041     | 0x3096    | 1
+  katakana   | 0x30A1     | 0x30FC    | 1
+  javanese   | 0xA980     | 0xA9DF    | 1
+  adlam      | 0x1E900    | 0x1E94B   | 1
+  ethiopic   | 0x1200     | 0x137C    | 2
+  han        | 0x4E00     | 0x9FFF    | 2
+  yi         | 0xA000     | 0xA48C    | 2
+  hangul     | 0xAC00     | 0xD7A3    | 2
+}
+
+// What a run may add on top of its characters, however long it is. It's usually one move, but the
+// search is bounded, and the most that six million mixtures needed was 7.
+const entry_fee = 8
+
+fn Script.draw(self, edit rng: random.Rng, count: Int) -> Text {
+  Text.from_chars(List.filled_by(count, _ => {
+    Char.of(u32(@first + rng.below(@last - @first + 1))) else panic("no script has a surrogate")
+  }))
+}
+
+fn check_price(before: Str, run: Str, price: Int) {
+  expect encode(before + run).size - encode(before).size <= price * run.char_count() + entry_fee
+}
+
+// Ethiopic is drawn most, since it spans several windows and leaves the search with many ties.
+fn check_run_after_mixture(seed: Int) {
+  var rng = random.new(seed), before = ""
+  longest = [3, 10, 60][rng.below(3)]
+  for _ in 0..rng.below(7) {
+    script = if rng.below(3) == 0 {
+      Script.ethiopic
+    } else {
+      Script.all[rng.below(Script.all.size)]
+    }
+
+    before += script.draw(edit rng, 1 + rng.below(longest))
+  }
+
+  script = Script.all[rng.below(Script.all.size)]
+  letters = script.draw(edit rng, [1, 2, 3, 60][rng.below(4)])
+  check_price(before, letters.repeat(60 / letters.char_count()), script.price)
+}
+
+test "a run of one script has its price, whatever came before it" (seed: u32) {
+  check_run_after_mixture(seed)
+}
+
+// A crowded beam is too rare for the generated seeds to be sure of meeting one.
+test "it has that price after each of 5,000 mixtures" {
+  for seed in 0..5000 { check_run_after_mixture(seed) }
+}
+
+test "paths that tie don't shut out a move" {
+  check_price("ফ४अניתব৲픪긙", "մւ".repeat(60), 1)
+  check_price("቗ኧጀሸይ𞤚𞤮𞤽𞤡ዒጄቐፗ፼ቍቾዟኳዾሻጒዂጏጿጴዞዖኌ", "ÈÿÀ".repeat(40), 1)
+  check_price(
+    "ጷዬዴ጖ዔቪሺፕህጲጆየስዋኋኖዖነስየቪቂ፴ጃጅጾጓሦጝሤሁኜዅፔኝሔፁ኶ቀቪጃፀሿጬሔፉሕቘይጳኰቅ",
+    "セィャドキ・デヸナフサオ".repeat(10),
+    1,
+  )
+}
