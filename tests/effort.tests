@@ -1,0 +1,16 @@
+// The bound on each character's effort is proved, by the claims on cost.steps(). These tests let
+// `stet test` notice too. None sets a time limit, so each has the fixed limit on a test's steps,
+// and work that grew with the square of the text would exceed it.
+
+import manyscript { decode, encode }
+
+test "a long text doesn't take more effort for each character" {
+  text = each(
+    "привет नमस्ते ",      // A search at each word
+    "明日はホテルです",  // A search at each character
+    "我很好",            // One wide run
+    "привет",            // One narrow run
+  ).repeat(20_000)
+
+  expect decode(encode(text)) == text
+}
