@@ -66,6 +66,8 @@ it one on each line of its standard input.
   a message.
 - The effort for each character is bounded. Encoding n bytes takes at most 3,500 × (n + 1) steps, and
   decoding n bytes at most 10 × (n + 1). A step is about one pass of a loop.
+- A character for which the search plans no switch, move or widening gets the shortest code that
+  leaves the windows and the mode alone.
 
 ## What's only tested
 - **That messages are compact.** The search is bounded, so it can miss the shortest coding. It's

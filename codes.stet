@@ -85,6 +85,12 @@ pub inline fn write_code(state: State, char: Char, action: Action) -> Code {
 inline fn staying_code(state: State, char: Char) -> Code {
   claim reads_back(state, result, char)
 
+  // No other code that leaves the state alone is shorter.
+  claim every word: u32 {
+    other = read_code(state, word)
+    if other.char == char and other.state == state { result.size <= other.size }
+  }
+
   point = Int(char)
   if is_direct(point) { return code(point, 0, 1, state) }
 

@@ -70,6 +70,9 @@ const fixed_by_run: List<FixedWindow?> = List.filled_by(0x20000 / window_size, r
 
 pub fn fixed_window_of(point: Int) -> FixedWindow? {
   claim if result is some(window) { fixed_starts[window] == point / window_size * window_size }
+  claim if result is none {
+    every start in fixed_starts { not (start <= point < start + window_size) }
+  }
 
   try fixed_by_run.get(point / window_size)
 }
