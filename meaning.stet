@@ -111,8 +111,6 @@ pub proof fn extend_prefix(start: State, message: [u8], offset: Int, state: Stat
   if offset + code.size <= message.size and code.char is not none {
     bytes = message[offset..offset + code.size]
     later_bytes_are_ignored(state, word_of(message[offset..]), word_of(bytes))
-    prove meaning_of(state, bytes) is some(one) and one.state == code.state
-    prove message[..offset + code.size] == message[..offset] + bytes
     meanings_join(start, message[..offset], bytes)
   }
 }
@@ -172,7 +170,6 @@ pub proof fn cut_char_can_be_completed(bytes: [u8], offset: Int, size: Int) {
 
   if 0 <= offset < size <= bytes.size and is_utf8(bytes) and is_utf8(bytes[..offset]) {
     skip_valid_prefix(bytes, offset)
-    utf8_rest(bytes[offset..])
   }
 }
 
@@ -183,8 +180,6 @@ proof fn skip_valid_prefix(bytes: [u8], offset: Int) {
   claim is_utf8(bytes[offset..])
 
   if offset > 0 {
-    utf8_rest(bytes)
-    utf8_rest(bytes[..offset])
     width = utf8_width(bytes[0])
     skip_valid_prefix(bytes[width..], offset - width)
   }

@@ -51,6 +51,7 @@ pub fn plan(text: Str) -> List<Turn> {
   var index = beam.count_settled(chars)
   spec var origin = Origin { chars, state: initial_state }
   while index < chars.size {
+    // The short trail is why a u16 can name a step, and commit needs a path to follow.
     invariant 0 <= index <= chars.size and trail.size < trail_limit and beam.size > 0
     invariant origin.chars == chars and origin.is_reached_by(turns)
     invariant origin.explains(trail) and beam.is_recorded_in(trail, origin)
@@ -119,14 +120,7 @@ fn Beam.after(self, char: Char, outlook: Outlook) -> Beam {
   }
 
   var next = Beam { paths: @paths, size: 0 }
-  for i, path in @paths[..@size] {
-    invariant i == 0 or next.size > 0
-    invariant every child in next.live() {
-      any parent in @live() { child.follows(parent, char) }
-    }
-
-    next.branch(path, char, outlook)
-  }
+  for path in @paths[..@size] { next.branch(path, char, outlook) }
 
   next
 }
@@ -273,7 +267,6 @@ fn Beam.commit(
   first = turns.size
   var wanted = @paths[0].last
   for at, step in reverse trail {
-    invariant first <= turns.size and turns[..first] == old turns
     invariant if wanted is some(next) { next < at }
     invariant origin.state_at(trail, wanted) is some(state)
       and state_after(state, origin.chars, turns[first..].reversed()) == some(@paths[0].state)
