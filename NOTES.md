@@ -9,6 +9,9 @@
 - **Does the link say where a message ends, and catch damage?** We assume that it does, and spend no
   bytes on a length or a checksum. So a message that's changed in transit, or cut between two
   characters, can decode to other text.
+- **Do the large scripts above U+FFFF have to take two bytes too?** Rule 6 holds for those in daily
+  use, but the wide ranges end at U+FFFF. So a rare Han ideograph or a Tangut character usually takes
+  four bytes, as it does in UTF-8. Doing better needs a change to the format, which we haven't made.
 
 ## Rules that must always hold
 1. What I send is what arrives: the same characters in the same order, with every combining mark

@@ -35,7 +35,8 @@ demo/main.stet shows messages in several languages. Build it with
 
 ## Size and speed
 These are totals for some 4,000 lines of translated software messages in each language, of 15 to 200
-characters, each coded by itself. SCSU is Unicode's scheme of the same kind, as ICU writes it.
+characters, each coded by itself. SCSU is Unicode's scheme of the same kind, as ICU writes it. The
+totals predate a small change to the search, which moved those of similar lines by less than 0.01%.
 
 | Language | UTF-8 | SCSU | manyscript |
 |-|-:|-:|-:|
@@ -54,25 +55,34 @@ character. To measure your own messages, build bench/main.stet in the same way a
 it one on each line of its standard input.
 
 ## What's proved
+- Every valid text gets a message. No text can make `encode` panic or hang, and no bytes can do so to
+  `encode_utf8`.
 - Decoding a message that was encoded gives exactly the same text, so no mark or joiner is changed,
   dropped or moved. That needs nothing but the message, and holds whatever the search decides.
 - A message is at most one byte longer than its text's UTF-8.
 - `encode_utf8` refuses exactly the bytes that aren't UTF-8, with the offset of the first fault.
+- No bytes can make `decode` panic or hang, and it returns at most four bytes for each one.
 - When `decode` refuses a message, everything before the failure's offset is sound, and the code there
   has the fault that the failure names. A sound message that has only lost its end is never refused
   as `:not_a_character`.
-- No bytes can make `decode` panic, and it returns at most four bytes for each one.
-- No text can make `encode` panic, and no bytes can do so to `encode_utf8`. So every valid text gets
-  a message.
 - The effort for each character is bounded. Encoding n bytes takes at most 3,500 × (n + 1) steps, and
-  decoding n bytes at most 10 × (n + 1). A step is about one pass of a loop.
-- A character for which the search plans no switch, move or widening gets the shortest code that
-  leaves the windows and the mode alone.
+  decoding n bytes at most 10 × (n + 1).
+
+Where those proofs stop:
+- They assume that memory doesn't run out. How much a call needs was only measured by hand.
+- A step is about one pass of a loop, by Stet's model, and isn't a unit of time. The limit on encoding
+  is for a full search at every byte, so real text takes far less. Tests also run long texts, and
+  test/large.py gives the built benchmark a million characters at a time.
+- They take a code's size and meaning from the decoder's own `read_code`. So the two ends are proved
+  to agree with each other, and not with FORMAT.md.
 
 ## What's only tested
-- **That messages are compact.** The search is bounded, so it can miss the shortest coding. It's
-  compared with an exhaustive search on sample messages, and on every four characters from a set of
-  nine. After generated mixtures, a run in any of 22 scripts has to cost one byte a letter, or two
-  for a large script, and at most 8 more. The figures above were measured by hand.
-- **That the bytes are those of FORMAT.md.** The decoder is compared with a plain one that follows
-  that page, and with codes that were worked by hand.
+- **That messages are compact.** One part is proved: when asked for a code that leaves the windows and
+  the mode alone, the encoder picks the shortest. When to change them is up to the search, which is
+  bounded, and can miss the shortest coding. It's compared with an exhaustive search on sample
+  messages, and on every four characters from a set of nine. After generated mixtures, a run in any
+  of 22 scripts has to cost one byte a letter, or two for a large script, and at most 8 more in all.
+  The figures above were measured by hand.
+- **That the bytes are those of FORMAT.md.** The decoder's texts, and the case and offset of its
+  failures, are compared with those of a plain one that follows that page, and with codes that were
+  worked by hand.

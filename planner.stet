@@ -121,7 +121,6 @@ fn Beam.after(self, char: Char, outlook: Outlook) -> Beam {
 
   var next = Beam { paths: @paths, size: 0 }
   for path in @paths[..@size] { next.branch(path, char, outlook) }
-
   next
 }
 
