@@ -65,14 +65,9 @@ it one on each line of its standard input.
 - When `decode` refuses a message, everything before the failure's offset is sound, and the code there
   has the fault that the failure names. A sound message that has only lost its end is never refused
   as `:not_a_character`.
-- The effort for each character is bounded. Encoding n bytes takes at most 3,500 × (n + 1) steps, and
-  decoding n bytes at most 10 × (n + 1).
 
 Where those proofs stop:
-- They assume that memory doesn't run out. How much a call needs was only measured by hand.
-- A step is about one pass of a loop, by Stet's model, and isn't a unit of time. The limit on encoding
-  is for a full search at every byte, so real text takes far less. Tests also run long texts, and
-  test/large.py gives the built benchmark a million characters at a time.
+- They assume that memory doesn't run out, and say that a call ends but not how soon.
 - They take a code's size and meaning from the decoder's own `read_code`. So the two ends are proved
   to agree with each other, and not with FORMAT.md.
 
@@ -83,6 +78,9 @@ Where those proofs stop:
   messages, and on every four characters from a set of nine. After generated mixtures, a run in any
   of 22 scripts has to cost one byte a letter, or two for a large script, and at most 8 more in all.
   The figures above were measured by hand.
+- **That the effort for each character is bounded.** test/effort.py counts the work and the memory for
+  thirteen kinds of input, including the slowest that we know, at 1,000 and 32,000 characters. It holds
+  each to a fixed limit for a character. test/large.py runs a million characters at a time.
 - **That the bytes are those of FORMAT.md.** The decoder's texts, and the case and offset of its
   failures, are compared with those of a plain one that follows that page, and with codes that were
   worked by hand.

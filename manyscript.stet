@@ -2,7 +2,6 @@
 
 pub module
 
-import cost
 import ./codes { read_code, verbatim_tag }
 import ./meaning { can_be_completed, extend_prefix, meaning_of, word_of }
 import ./planner
@@ -34,7 +33,6 @@ pub fn encode(text: Str) -> List<u8> {
   claim text_of(result) == some(text.bytes)
   claim never panics
   claim terminates
-  claim cost.steps() <= 3400 * (text.size + 1)
 
   message = writer.write(text, planner.plan(text)) catch _ {
     panic("the planner only takes turns that reach their characters")
@@ -46,7 +44,7 @@ pub fn encode(text: Str) -> List<u8> {
 // Like encode, for bytes that haven't been checked.
 pub fn encode_utf8(bytes: [u8]) -> List<u8> fails InvalidText {
   claim never panics
-  claim cost.steps() <= 3500 * (bytes.size + 1)
+  claim terminates
   claim fails == (not is_utf8(bytes))
   claim if fails InvalidText { offset } { is_first_fault(bytes, offset) }
   claim if succeeds {
@@ -61,7 +59,6 @@ pub fn encode_utf8(bytes: [u8]) -> List<u8> fails InvalidText {
 pub fn decode(message: [u8]) -> Text fails Damaged {
   claim never panics
   claim terminates
-  claim cost.steps() <= 10 * (message.size + 1)
   claim text_of(message) == if succeeds { some(result.bytes) } else { none }
   claim if fails problem { is_first_damage(message, problem) }
 

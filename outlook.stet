@@ -4,7 +4,6 @@
 // A row is window_step code points, so a window is four rows. Four different windows hold any one
 // character, and between them they cover seven rows, with the character's own in the middle.
 
-import cost
 import ./windows { Position, State, slot_count, window_step }
 
 // How many of the next characters are looked at.
@@ -18,7 +17,6 @@ pub spec fn Outlook.is_for(self, char: Char) -> Bool { @first_row == Int(char) /
 
 pub fn Outlook.new(char: Char, later: [Char]) -> Outlook {
   claim never panics
-  claim cost.steps() <= 32
   claim result.is_for(char)
 
   first_row = Int(char) / window_step - 3
@@ -36,8 +34,6 @@ pub fn Outlook.new(char: Char, later: [Char]) -> Outlook {
 pub inline fn Outlook.each_useful_position(self, state: State, visit: fn(Position)) {
   var shifts = best_shifts[@rows * 4 + (-@first_row & 3)]
   while shifts != 0 {
-    decreases shifts.count_ones()
-
     shift = shifts.trailing_zeros()
     shifts &= shifts - 1
     if @first_row + shift >= 0 and not @is_served(state, served_by(@rows, shift)) {

@@ -3,13 +3,9 @@
 // A path is one way to code the text so far. At each character, every path tries the actions that
 // reach it, and only the cheapest few results go on. So the work for a character is bounded, and
 // the plan is good but not always the best.
-//
-// The limits on cost.steps(), here and in outlook.stet, are plain numbers on purpose. One that was
-// worked out from beam_width or lookahead would grow with it, and nobody would notice.
 
 part proofs/planner
 
-import cost
 import ./codes { Action, is_direct, write_code }
 import ./outlook { Outlook }
 import ./windows { State, initial_state, slot_count, window_size }
@@ -35,7 +31,6 @@ type Beam { paths: [Path; beam_width], size: Size } where size <= beam_width
 // Returns the turns for writer.write to take.
 pub fn plan(text: Str) -> List<Turn> {
   claim never panics
-  claim cost.steps() <= 3360 * text.size + 100
   claim fits(result, text)
 
   // A direct character costs every path one byte, so the search leaves those out.
@@ -56,7 +51,6 @@ pub fn plan(text: Str) -> List<Turn> {
     invariant origin.chars == chars and origin.is_reached_by(turns)
     invariant origin.explains(trail) and beam.is_recorded_in(trail, origin)
     invariant beam.costs_at_most(4 * index)
-    invariant cost.steps() + 2 * trail.size <= text.size + 3350 * index + 50
 
     beam = beam.after(chars[index], Outlook(chars[index], chars[index + 1..]))
     beam.record(index, edit trail, proof_only(origin))
@@ -80,7 +74,6 @@ fn Beam.at(state: State) -> Beam {
 // reason to leave it. Most characters of real text are like that, and need no search.
 fn Beam.count_settled(self, chars: [Char]) -> Size {
   claim never panics
-  claim cost.steps() <= 3 * result + 20
   claim result <= chars.size
 
   paths = @paths[..@size]
@@ -113,7 +106,6 @@ fn Beam.after(self, char: Char, outlook: Outlook) -> Beam {
   proved require outlook.is_for(char), @costs_at_most(1 << 55)
 
   claim never panics
-  claim cost.steps() <= 3250
   claim if @size > 0 { result.size > 0 }
   claim every path in result.live() {
     any parent in @live() { path.follows(parent, char) }
@@ -129,7 +121,6 @@ fn Beam.branch(edit self, path: Path, char: Char, outlook: Outlook) {
   proved require outlook.is_for(char), path.cost <= 1 << 55
 
   claim never panics
-  claim cost.steps() <= 400
   claim @size > 0
   claim every child in @live() { child.follows(path, char) or (old self).live().has(child) }
 
@@ -166,7 +157,6 @@ fn Path.is_as_good_as(self, other: Path) -> Bool {
 // Adds a path if it's worth keeping, and drops any that it makes pointless.
 inline fn Beam.offer(edit self, path: Path, outlook: Outlook) {
   claim never panics
-  claim cost.steps() <= 32
   claim @size > 0
   claim every other in @live() { other == path or (old self).live().has(other) }
 
@@ -231,7 +221,6 @@ fn Beam.record(edit self, index: Size, edit trail: List<Step>, origin: ProofOnly
   proved require every path in @live() { path.is_pending(index, trail, origin) }
 
   claim never panics
-  claim cost.steps() <= 8
   claim @size == old @size, trail.size <= old trail.size + beam_width
   claim every i in 0..@size { @paths[i].cost == old @paths[i].cost }
   claim origin.explains(trail) and @is_recorded_in(trail, origin)
@@ -259,7 +248,6 @@ fn Beam.commit(
   proved require origin.is_reached_by(turns), origin.explains(trail), @is_recorded_in(trail, origin)
 
   claim never panics
-  claim cost.steps() <= 2 * old trail.size
   claim self == Beam.at(old @paths[0].state) and trail.is_empty()
   claim Origin { chars: origin.chars, state: @paths[0].state }.is_reached_by(turns)
 

@@ -1,5 +1,5 @@
-// The bound on each character's effort is proved, by the claims on cost.steps(). These tests let
-// `stet test` notice too. None sets a time limit, so each has the fixed limit on a test's steps,
+// test/effort.py has exact limits on each character's effort, and this lets a plain `stet test`
+// notice a large slip too. It sets no time limit, so it has the fixed limit on a test's steps,
 // and work that grew with the square of the text would exceed it.
 
 import manyscript { decode, encode }
