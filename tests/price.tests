@@ -81,3 +81,10 @@ test "paths that tie don't shut out a move" {
     1,
   )
 }
+
+test "a few words in other scripts don't make the rest of a message dearer" {
+  (before, part, price) =
+    each(("ናችሁ Biñan ", "はは😂", 4), ("ናችሁ ሰላም እንዴት ", "हा😂", 4), ("አመሰግናለሁ 안녕 ", "ฮา হা ", 8))
+
+  expect encode(before + part.repeat(40)).size - encode(before).size <= 40 * price + entry_fee
+}
