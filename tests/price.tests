@@ -40,27 +40,54 @@ fn Script.draw(self, edit rng: random.Rng, count: Int) -> Text {
   }))
 }
 
+fn added_size(before: Str, more: Str) -> Int { encode(before + more).size - encode(before).size }
+
 fn check_price(before: Str, run: Str, price: Int) {
-  expect encode(before + run).size - encode(before).size <= price * run.char_count() + entry_fee
+  expect added_size(before, run) <= price * run.char_count() + entry_fee
 }
 
+fn any_script(edit rng: random.Rng) -> Script { Script.all[rng.below(Script.all.size)] }
+
 // Ethiopic is drawn most, since it spans several windows and leaves the search with many ties.
-fn check_run_after_mixture(seed: Int) {
-  var rng = random.new(seed), before = ""
+fn any_mixture(edit rng: random.Rng) -> Text {
+  var mixture = ""
   longest = [3, 10, 60][rng.below(3)]
   for _ in 0..rng.below(7) {
-    script = if rng.below(3) == 0 {
-      Script.ethiopic
-    } else {
-      Script.all[rng.below(Script.all.size)]
-    }
-
-    before += script.draw(edit rng, 1 + rng.below(longest))
+    script = if rng.below(3) == 0 { Script.ethiopic } else { any_script(edit rng) }
+    mixture += script.draw(edit rng, 1 + rng.below(longest))
   }
 
-  script = Script.all[rng.below(Script.all.size)]
+  mixture
+}
+
+fn check_run_after_mixture(seed: Int) {
+  var rng = random.new(seed)
+  before = any_mixture(edit rng)
+  script = any_script(edit rng)
   letters = script.draw(edit rng, [1, 2, 3, 60][rng.below(4)])
   check_price(before, letters.repeat(60 / letters.char_count()), script.price)
+}
+
+// What may follow a word, and its price.
+const gaps: List<(Text, Int)> = [("", 0), (" ", 1), ("\u{200C}", 2), ("、", 2), ("😂", 2)]
+
+// The words are in one script, or in two by turns, and then each change of script may take a byte.
+fn check_words_after_mixture(seed: Int) {
+  var rng = random.new(seed)
+  before = any_mixture(edit rng)
+  scripts = List.filled_by(1 + rng.below(2), _ => any_script(edit rng))
+  (shortest, longest) = [(1, 1), (2, 2), (1, 2), (1, 8)][rng.below(4)]
+  (gap, gap_price) = gaps[rng.below(gaps.size)]
+
+  var words = "", price = entry_fee * scripts.size
+  for i in 0..60 {
+    script = scripts[i % scripts.size]
+    length = shortest + rng.below(longest - shortest + 1)
+    words += script.draw(edit rng, length) + gap
+    price += length * script.price + gap_price + Int(scripts.size > 1)
+  }
+
+  expect added_size(before, words) <= price
 }
 
 test "a run of one script has its price, whatever came before it" (seed: u32) {
@@ -70,6 +97,14 @@ test "a run of one script has its price, whatever came before it" (seed: u32) {
 // A crowded beam is too rare for the generated seeds to be sure of meeting one.
 test "it has that price after each of 5,000 mixtures" {
   for seed in 0..5000 { check_run_after_mixture(seed) }
+}
+
+test "words in one or two scripts have their price, whatever came before them" (seed: u32) {
+  check_words_after_mixture(seed)
+}
+
+test "they have that price after each of 5,000 mixtures" {
+  for seed in 0..5000 { check_words_after_mixture(seed) }
 }
 
 test "paths that tie don't shut out a move" {
@@ -86,5 +121,5 @@ test "a few words in other scripts don't make the rest of a message dearer" {
   (before, part, price) =
     each(("ናችሁ Biñan ", "はは😂", 4), ("ናችሁ ሰላም እንዴት ", "हा😂", 4), ("አመሰግናለሁ 안녕 ", "ฮา হা ", 8))
 
-  expect encode(before + part.repeat(40)).size - encode(before).size <= 40 * price + entry_fee
+  expect added_size(before, part.repeat(40)) <= 40 * price + entry_fee
 }
