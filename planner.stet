@@ -16,6 +16,14 @@ const beam_width = 8
 // A path is dropped once it's more than this many bytes behind the cheapest.
 const slack = 2
 
+// A full beam is thinned out at most once in this many characters, since that takes longer than
+// searching one.
+const thinning_interval = 8
+
+// Thinning ignores a window that holds none of this many characters. Looking further would keep
+// ties for the sake of a distant one.
+const thinning_horizon = 16
+
 // Once the trail has this many steps, the search commits to its cheapest path, to bound its memory.
 const trail_limit = 4096
 
@@ -43,7 +51,7 @@ pub fn plan(text: Str) -> List<Turn> {
   }
 
   var turns = List<Turn>(), trail = List<Step>(), beam = Beam.at(initial_state)
-  var index = beam.count_settled(chars)
+  var index = beam.count_settled(chars), next_thinning = 0
   spec var origin = Origin { chars, state: initial_state }
   while index < chars.size {
     // The short trail is why a u16 can name a step, and commit needs a path to follow.
@@ -52,14 +60,20 @@ pub fn plan(text: Str) -> List<Turn> {
     invariant origin.explains(trail) and beam.is_recorded_in(trail, origin)
     invariant beam.costs_at_most(4 * index)
 
-    beam = beam.after(chars[index], Outlook(chars[index], chars[index + 1..]))
+    later = chars[index + 1..]
+    beam = beam.after(chars[index], Outlook(chars[index], later))
+    if beam.size == beam_width and index >= next_thinning {
+      beam.thin_out(later.first_items(thinning_horizon))
+      next_thinning = index + thinning_interval
+    }
+
     beam.record(index, edit trail, proof_only(origin))
     if trail.size >= trail_limit {
       beam.commit(edit trail, edit turns, proof_only(origin))
       spec origin = Origin { chars, state: beam.paths[0].state }
     }
 
-    index += 1 + beam.count_settled(chars[index + 1..])
+    index += 1 + beam.count_settled(later)
   }
 
   beam.commit(edit trail, edit turns, proof_only(origin))
@@ -213,6 +227,50 @@ fn Beam.squeeze_in(edit self, path: Path, outlook: Outlook) {
   if @paths.all(other => outlook.count_served(other.state) < served) {
     @paths[beam_width - 1] = costliest
   }
+}
+
+// Drops each path that another can stand in for. Paths that only differ in windows that the text
+// has left behind stay tied for good, and would leave no room for a move that takes a while to pay.
+fn Beam.thin_out(edit self, coming: [Char]) {
+  require @size > 0
+
+  claim never panics
+  claim @size > 0
+  claim every other in @live() { (old self).live().has(other) }
+
+  var kept = 1
+  for i in 1..@size {
+    invariant every other in @live() { (old self).live().has(other) }
+
+    path = @paths[i]
+    var is_needed = [false; slot_count]
+    for slot in 0..slot_count {
+      is_needed[slot] = coming.any(char => path.state.holds(u8(slot), Int(char)))
+    }
+
+    if not @paths[..kept].any(other => other.can_stand_in_for(path, is_needed)) {
+      @paths[kept] = path
+      kept += 1
+    }
+  }
+
+  @size = kept
+}
+
+// Like is_as_good_as, but only counts those of the other's windows that are needed soon.
+fn Path.can_stand_in_for(self, other: Path, is_needed: [Bool; slot_count]) -> Bool {
+  has_mode = match other.state.mode {
+    :wide(range) => @state.mode == :wide(range)
+    :narrow(slot) => not is_needed[slot]
+      or (@state.mode is :narrow(own) and @state.start(own) == other.state.start(slot))
+  }
+
+  if @cost + Int(not has_mode) > other.cost { return false }
+  for slot in 0..slot_count {
+    if is_needed[slot] and not @state.has_window(other.state.start(u8(slot))) { return false }
+  }
+
+  true
 }
 
 // Adds to the trail the turns that the paths took for this character.

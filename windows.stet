@@ -32,6 +32,14 @@ pub fn State.start(self, slot: Slot) -> Int {
 
 pub fn State.holds(self, slot: Slot, point: Int) -> Bool { window_holds(@start(slot), point) }
 
+pub fn State.has_window(self, start: Int) -> Bool {
+  for slot in 0..slot_count {
+    if @start(u8(slot)) == start { return true }
+  }
+
+  false
+}
+
 pub fn State.with_mode(self, mode: Mode) -> State { State { positions: @positions, mode } }
 
 // Puts a window in slot 0 and makes it the mode. The oldest window drops out of the last slot.

@@ -2,8 +2,8 @@
 """Checks the work and the memory that each character takes, on a short text and on a long one.
 
 The figures come from `stet eval --cost`, which counts and doesn't time, so they're the same on a
-slow or busy machine. Each limit on work is about one and a half times today's figure. They're plain
-numbers on purpose: one worked out from beam_width or lookahead would grow with it, unnoticed.
+slow or busy machine. Most limits on work are about one and a half times today's figure. They're
+plain numbers on purpose: one worked out from beam_width or lookahead would grow with it, unnoticed.
 """
 
 import re

@@ -117,6 +117,14 @@ test "paths that tie don't shut out a move" {
   )
 }
 
+test "a window that's only needed much later doesn't keep paths tied" {
+  check_price(
+    "ろそゑはぁづしくどゆゖぞゃぴづょぇでゕぷらをぃょぅおおፔዴኬሱኹዮልፒሼዖሖከዖቁሺዙገኑቚኬዦመኡዮዽዩ቎ልፈቡኁጇ",
+    "ئؽضغغئرـحضضئيضسؤفْشءجِغٌٌتؼعِضَْآًٌْالحكضصأئلهغنتضيًفةذؿمضرٍ",
+    1,
+  )
+}
+
 test "a few words in other scripts don't make the rest of a message dearer" {
   (before, part, price) =
     each(("ናችሁ Biñan ", "はは😂", 4), ("ናችሁ ሰላም እንዴት ", "हा😂", 4), ("አመሰግናለሁ 안녕 ", "ฮา হা ", 8))
