@@ -59,11 +59,11 @@ pub spec fn reads_back(state: State, code: Code, char: Char) -> Bool {
   read_code(state, code.word) == Reading { char, size: code.size, state: code.state }
 }
 
-// Whether no shorter code gives this character and leaves the state alone.
-pub spec fn is_shortest_stay(state: State, code: Code, char: Char) -> Bool {
+// Whether no shorter code gives this character and leads to the same state.
+pub spec fn is_shortest(state: State, code: Code, char: Char) -> Bool {
   every word: u32 {
     other = read_code(state, word)
-    if other.char == char and other.state == state { code.size <= other.size }
+    if other.char == char and other.state == code.state { code.size <= other.size }
   }
 }
 
@@ -72,7 +72,10 @@ pub inline fn write_code(state: State, char: Char, action: Action) -> Code {
 
   claim reads_back(state, result, char)
   claim result.state == action.applied(state, Int(char))
-  claim if action is :stay { is_shortest_stay(state, result, char) }
+  claim if action is :stay { is_shortest(state, result, char) }
+  claim if action is :move(_) and result.state.positions != state.positions {
+    is_shortest(state, result, char)
+  }
 
   point = Int(char)
   match action {
@@ -93,7 +96,7 @@ pub inline fn write_code(state: State, char: Char, action: Action) -> Code {
 
 inline fn staying_code(state: State, char: Char) -> Code {
   claim reads_back(state, result, char)
-  claim is_shortest_stay(state, result, char)
+  claim is_shortest(state, result, char)
 
   point = Int(char)
   if is_direct(point) { return code(point, 0, 1, state) }

@@ -44,6 +44,8 @@ pub fn State.with_mode(self, mode: Mode) -> State { State { positions: @position
 
 // Puts a window in slot 0 and makes it the mode. The oldest window drops out of the last slot.
 pub fn State.with_window(self, position: Position) -> State {
+  claim result.start(0) == Int(position) * window_step
+
   State { positions: (@positions <<% 16) | u64(position), mode: :narrow(0) }
 }
 
