@@ -27,6 +27,7 @@ test "it moves a window to where the later characters will fit too" {
 test "it goes wide for a large script, where ASCII still takes one byte" {
   expect checked_size("我很好, 想你") == 1 + 5 * 2 + 2
   expect checked_size("잘 지내고 있어요") == 1 + 7 * 2 + 2
+  expect checked_size("\u{E000}\u{F900}\u{FB50}\u{FFFD}") == 1 + 4 * 2
 }
 
 test "it moves a window for a run of emoji, but not for one" {
@@ -70,6 +71,10 @@ test "no coding of these mixed messages is shorter" {
       "𞤀𞤣𞤤𞤢𞤥 é",
     )
   )
+}
+
+test "nor of these, which fill the beam with paths that all matter" {
+  expect is_shortest(each("ሰላም ደህና", "ናችሁ ደህና", "はい ናችሁ はい", "はい 明日は Biñan ホテル"))
 }
 
 test "no coding is shorter for any four characters from a mixed set" {
