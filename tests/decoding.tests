@@ -25,6 +25,18 @@ test "they agree on every pair of bytes, in a narrow mode and both wide ones" {
   }
 }
 
+// The codes that follow show where each window is, and the mode.
+test "they agree on the longer codes, and on the state that each one leaves" {
+  after: List<u8> = [0x00, 0x00, 0x01, 0x00, 0x02, 0x00, 0x03, 0x00, 0x80, 0x20]
+  starts: List<List<u8>> = [[0x04], [0x06], [0x07], [0x05, 0x00], [0x05, 0xFF], [0x08, 0xFF]]
+  for start in starts {
+    for pair in 0..0x10000 {
+      message = concat([start, u16(pair).le_bytes(), after])
+      expect decoded(message) == plain_decode(message)
+    }
+  }
+}
+
 // Uniform bytes seldom change the state twice before they go wrong.
 test "they agree on messages that keep changing the state" (seed: u32) {
   var rng = random.new(seed), message = List<u8>()
