@@ -9,9 +9,14 @@
 - **Does the link say where a message ends, and catch damage?** We assume that it does, and spend no
   bytes on a length or a checksum. So a message that's changed in transit, or cut between two
   characters, can decode to other text.
-- **Do the large scripts above U+FFFF have to take two bytes too?** Rule 6 holds for those in daily
-  use, but the wide ranges end at U+FFFF. So a rare Han ideograph or a Tangut character usually takes
-  four bytes, as it does in UTF-8. Doing better needs a change to the format, which we haven't made.
+- **Do the large scripts above U+FFFF have to take two bytes too?** The wide ranges end at U+FFFF.
+  So a Han ideograph above that, such as the everyday Cantonese 𨋢, or a Tangut character usually
+  takes four bytes, as it does in UTF-8. Doing better needs a change to the format, which we haven't
+  made.
+- **Does rule 6 cover three or four scripts that take turns every letter or two?** We take it not to.
+  In one or two such texts in a hundred, the search never gives each script a window, and pays up to
+  three quarters of a byte more for each letter than that would. Doing better would take a wider and
+  slower search, but no change to the format.
 
 ## Rules that must always hold
 1. What I send is what arrives: the same characters in the same order, with every combining mark

@@ -1,7 +1,7 @@
 # manyscript
 A Stet package that codes short messages compactly, in any mixture of writing systems. Most alphabets
-take about one byte a letter, Chinese and Korean two a character, and common emoji two. Plain ASCII
-is unchanged. It needs no training, and each message stands alone.
+take about one byte a letter, Chinese and Korean two a character, and common emoji two. Printable
+ASCII, tabs and line ends are unchanged. It needs no training, and each message stands alone.
 
 It keeps four movable windows on the character set, and codes a character by its offset in one. A
 bounded search decides when to shift for one character, switch, move a window or use wide codes.
@@ -35,22 +35,24 @@ demo/main.stet shows messages in several languages. Build it with
 
 ## Size and speed
 These are totals for some 4,000 lines of translated software messages in each language, of 15 to 200
-characters, each coded by itself. SCSU is Unicode's scheme of the same kind, as ICU writes it. The
-totals predate a small change to the search, which moved those of similar lines by less than 0.01%.
+characters, each coded by itself. SCSU is Unicode's scheme of the same kind, as ICU writes it.
 
 | Language | UTF-8 | SCSU | manyscript |
 |-|-:|-:|-:|
-| Spanish | 203,700 | 199,263 | 199,263 |
-| Vietnamese | 228,446 | 200,042 | 191,952 |
-| Ukrainian | 325,144 | 191,122 | 191,097 |
-| Hindi | 342,808 | 139,007 | 139,007 |
-| Thai | 392,936 | 157,164 | 157,164 |
-| Chinese | 234,790 | 195,065 | 178,433 |
-| Japanese | 291,146 | 175,888 | 176,410 |
-| Korean | 270,384 | 237,530 | 205,255 |
+| Spanish | 200,289 | 196,111 | 196,111 |
+| Vietnamese | 222,347 | 195,486 | 187,766 |
+| Ukrainian | 319,138 | 190,013 | 189,980 |
+| Hindi | 348,220 | 144,123 | 144,123 |
+| Thai | 391,906 | 161,580 | 161,580 |
+| Chinese | 214,785 | 181,155 | 165,658 |
+| Japanese | 276,700 | 170,983 | 171,657 |
+| Korean | 250,868 | 221,208 | 191,989 |
+
+An alphabet that doesn't fit one window costs more. A character outside ASCII averages 1.2 bytes in
+Persian, 1.3 in Urdu, 1.5 in Vietnamese and 1.7 in Amharic.
 
 On one core, such a line usually takes 1 to 2 µs to encode (8 for Japanese), and under 0.5 µs to
-decode. Time and memory grow in line with the text. The slowest input that we found takes 1.5 µs a
+decode. Time and memory grow in line with the text. The slowest input that we found takes 1.7 µs a
 character. To measure your own messages, build bench/main.stet in the same way as the demo, and give
 it one on each line of its standard input.
 
@@ -72,15 +74,17 @@ Where those proofs stop:
   to agree with each other, and not with FORMAT.md.
 
 ## What's only tested
-- **That messages are compact.** One part is proved: when asked for a code that leaves the windows and
-  the mode alone, the encoder picks the shortest. When to change them is up to the search, which is
-  bounded, and can miss the shortest coding. It's compared with an exhaustive search on sample
-  messages, and on every four characters from a set of nine. After generated mixtures, a run in any
-  of 22 scripts has to cost one byte a letter, or two for a large script, and at most 8 more in all.
-  The figures above were measured by hand.
+- **That messages are compact.** One part is proved: when asked to move a window, or to leave the
+  windows and the mode alone, the encoder picks the shortest code that does so. When to change them is
+  up to the search, which is bounded, and can miss the shortest coding. It's compared with an
+  exhaustive search on sample messages, and on every four characters from a set of nine. After
+  generated mixtures, a run in any of 22 scripts has to cost one byte a letter, or two for a large
+  script, and at most 8 more in all. So do words in one or two of those scripts, with a byte for each
+  change of script and at most 8 more for each script. No test draws words in three or more to check
+  their price. The figures above were measured by hand.
 - **That the effort for each character is bounded.** test/effort.py counts the work and the memory for
   thirteen kinds of input, including the slowest that we know, at 1,000 and 32,000 characters. It holds
   each to a fixed limit for a character. test/large.py runs a million characters at a time.
 - **That the bytes are those of FORMAT.md.** The decoder's texts, and the case and offset of its
   failures, are compared with those of a plain one that follows that page, and with codes that were
-  worked by hand.
+  worked by hand. That covers every code of up to three bytes, and a sample of those of four.
