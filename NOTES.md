@@ -1,34 +1,47 @@
 # Notes
 
 ## Open questions
-- **Is "its ordinary encoding" UTF-8?** We take it to be, both for the limit on size and for what
-  counts as invalid text.
-- **Do messages have to be readable by an existing decoder?** The spec's terms resemble those of
-  SCSU (Unicode's UTS #6), but it names no standard, and SCSU can't keep the one-byte limit, since
-  it spends two bytes on most control characters. So the format is our own.
-- **Does the link say where a message ends, and catch damage?** We assume that it does, and spend no
-  bytes on a length or a checksum. So a message that's changed in transit, or cut between two
-  characters, can decode to other text.
-- **Do the large scripts above U+FFFF have to take two bytes too?** The wide ranges end at U+FFFF.
-  So a Han ideograph above that, such as the everyday Cantonese 𨋢, or a Tangut character usually
-  takes four bytes, as it does in UTF-8. Doing better needs a change to the format, which we haven't
-  made.
-- **Does rule 6 cover three or four scripts that take turns every letter or two?** We take it not to.
-  In one or two such texts in a hundred, the search never gives each script a window, and pays up to
-  three quarters of a byte more for each letter than that would. Doing better would take a wider and
-  slower search, but no change to the format.
+A message's size doesn't always grow with its text. The search is bounded and looks ahead, so once in
+a while a text takes more bytes than the same text with more after it. The rules for splitting don't
+allow for that, so we've decided these:
+- **What if moving a cut back to a separator makes the message too long?** The part stays full, since
+  rule 7 outranks keeping a word whole.
+- **What if a part could be full at more than one place?** Any of them will do, and the same text and
+  packet size always get the same one. Finding the first or the last would take many more tries.
+- **What if a visible character is too long by itself, but fits with all the text that's left?** We
+  send that text as the last part, and don't refuse it.
 
 ## Rules that must always hold
 1. What I send is what arrives: the same characters in the same order, with every combining mark
    and joiner as I typed it.
 2. I never pay for more than one byte beyond my message's size in UTF-8.
-3. Text that isn't valid is refused, with the position of the first fault. Valid text never is.
+3. Text that isn't valid UTF-8 is refused, with the position of the first fault. Valid text never is,
+   except by splitting, when a visible character that would begin a part is too long for a packet.
 4. My message can be read by itself, whatever was sent or lost before it.
 5. No bytes that arrive can crash or hang the program that reads them.
 6. In any mixture of writing systems, I pay about a byte for a letter of most alphabets, and two for
    a character of a large script. Finding that coding takes a bounded effort for each character.
+   - Large scripts above U+FFFF may take four bytes.
+   - Three or more scripts that take turns every letter or two may cost more than the usual price.
+7. Every part of a split text fits its packet, and reads by itself, whichever others are lost.
+8. The parts, read in order, give exactly my text, and no cut falls inside a visible character.
+9. No text or packet size can crash or hang the program that splits it. The effort for each character
+   is bounded, whatever those are.
 
 ## Other rules
+- A text's ordinary encoding is UTF-8.
+- The format is our own, and stays as it is.
+- The link keeps a message whole, so an ordinary message has no length or checksum.
 - Any valid UTF-8 is text, including U+0000, noncharacters and code points that aren't assigned yet.
   A byte order mark is kept like any other character.
-- There's no limit on the length of a text.
+- There's no limit on the length of a text, or on the size of a packet.
+- A visible character is an extended grapheme cluster, in the version of Unicode that Stet has, which
+  is now 17.0.
+- A part's message is exactly the ordinary message for its text. No part is empty, and if all the text
+  that's left fits one packet, it's the last part.
+- A part is full when one more visible character would make its message too long for the packet.
+- Unless the caller asks for full parts, a full part's cut moves back to just after its last separator,
+  if that gives up no more than a third of its visible characters. A separator is a visible character
+  that is just a space, a tab, LF, CR, CR LF, or one of 。、，！？.
+- Splitting refuses a packet size below 1 first, then bytes that aren't UTF-8, and then a visible
+  character that's too long. A refusal gives no parts.
