@@ -5,6 +5,7 @@ pub module
 import ./codes { read_code, verbatim_tag }
 import ./meaning { can_be_completed, extend_prefix, meaning_of, word_of }
 import ./planner
+import ./splitter
 import ./windows { initial_state }
 import ./writer
 
@@ -24,6 +25,26 @@ Damaged is Shown {
       :truncated(offset) => "the code at byte {offset} is cut short"
       :not_a_character(offset) => "the code at byte {offset} isn't a character"
     }
+  }
+}
+
+// The message for the bytes of a text's UTF-8 from `start` up to, but not including, `end`.
+pub data Part { message: List<u8>, start: Size, end: Size }
+
+// A packet size below 1.
+pub data InvalidPacketSize { size: Int }
+
+InvalidPacketSize is Shown {
+  fn text(self) -> Text { "the packet size has to be at least 1, but is {@size}" }
+}
+
+// The visible character at `offset` would begin a part, but its own message takes `size` bytes,
+// which is more than a packet.
+pub data CharacterTooLong { offset: Size, size: Size }
+
+CharacterTooLong is Shown {
+  fn text(self) -> Text {
+    "the visible character at byte {@offset} needs a packet of {@size} bytes"
   }
 }
 
@@ -70,6 +91,13 @@ pub fn decode(message: [u8]) -> Text fails Damaged {
   } else {
     decode_codes(message)
   }
+}
+
+// Cuts a text between visible characters, into parts whose messages each fit a packet. Any of them
+// can be decoded by itself, and none says where it comes in the order.
+pub fn split(text: Str, packet_size: Int) -> List<Part> fails InvalidPacketSize | CharacterTooLong {
+  if packet_size < 1 { fail InvalidPacketSize { size: packet_size } }
+  splitter.split(text, packet_size)
 }
 
 // The UTF-8 of the text that a message stands for, or none if it's damaged.
