@@ -55,11 +55,15 @@ pub fn encode(text: Str) -> List<u8> {
   claim never panics
   claim terminates
 
-  message = writer.write(text, planner.plan(text)) catch _ {
+  message = codes_of(text)
+  if message.size <= text.size + 1 { message } else { concat([[verbatim_tag], text]) }
+}
+
+// Returns a text's codes, even if a verbatim message would be shorter.
+internal fn codes_of(text: Str) -> List<u8> {
+  writer.write(text, planner.plan(text)) catch _ {
     panic("the planner only takes turns that reach their characters")
   }
-
-  if message.size <= text.size + 1 { message } else { concat([[verbatim_tag], text]) }
 }
 
 // Like encode, for bytes that haven't been checked.
@@ -180,7 +184,7 @@ fn decode_codes(message: [u8]) -> Text fails Damaged {
 }
 
 // Returns the four bytes at an offset, with zeros for any that are past the end.
-fn word_at(message: [u8], offset: Size) -> u32 {
+internal fn word_at(message: [u8], offset: Size) -> u32 {
   require offset < message.size
 
   claim result == word_of(message[offset..])

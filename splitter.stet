@@ -1,10 +1,13 @@
 // Decides where to cut a text, so that each part's message fits a packet.
 //
 // A message's size doesn't always grow with its text, since the planner is bounded and looks ahead.
-// So the only way to know that some text fits is to encode it.
+// So the only way to know that some text fits is to encode it. To keep those tries few, they start
+// from an estimate of where the part is full.
 
 import unicode
-import ./manyscript { CharacterTooLong, Part, encode }
+import ./codes { read_code }
+import ./manyscript { CharacterTooLong, Part, codes_of, encode, word_at }
+import ./windows { initial_state }
 
 // Visible character number i runs from `edges[i]` to `edges[i + 1]`.
 type Splitter { text: Str, edges: List<Size>, packet_size: Int }
@@ -54,16 +57,48 @@ fn Splitter.piece(self, first: Size, end: Size) -> Piece? {
 fn Splitter.next_piece(self, first: Size) -> Piece fails CharacterTooLong {
   if @piece(first, @count()) is some(rest) { return rest }
 
-  message = encode(@between(first, first + 1))
-  if message.size > @packet_size {
-    fail CharacterTooLong { offset: @edges[first], size: message.size }
-  }
-
-  @fill(first, Piece { message, end: first + 1 })
+  size = encode(@between(first, first + 1)).size
+  if size > @packet_size { fail CharacterTooLong { offset: @edges[first], size } }
+  @full_piece(first)
 }
 
-// Adds visible characters to a piece until it's full. All that are left mustn't fit.
-fn Splitter.fill(self, first: Size, take piece: Piece) -> Piece {
-  var full = piece
-  loop { full = @piece(first, full.end + 1) else return full }
+// The first visible character has to fit a packet, and all that are left mustn't.
+fn Splitter.full_piece(self, first: Size) -> Piece {
+  start = @edges[first]
+  estimate = estimate_fitting_size(@text[start..], @packet_size)
+  var end = first + 1
+  while end < @count() and @edges[end + 1] - start <= estimate { end += 1 }
+
+  if take @piece(first, end) is some(fitting) {
+    var full = fitting
+    loop { full = @piece(first, full.end + 1) else return full }
+  }
+
+  loop {
+    end -= 1
+    if take @piece(first, end) is some(full) { return full }
+  }
+}
+
+// Returns roughly how many bytes at the start of a text would fill a packet. It only affects the
+// effort, and which cut is found if a part is full at several.
+//
+// Cutting a text short only changes what the planner does within its lookahead of the cut, and the
+// paths before that are within its slack of each other. So the error has a limit that doesn't
+// depend on the packet's size. A binary search would take more tries for a larger packet.
+fn estimate_fitting_size(text: Str, packet_size: Int) -> Int {
+  // No code is shorter than a byte, so these are all the characters that could fit.
+  codes = codes_of(text.first_chars(packet_size))
+  var state = initial_state, size = 0
+  var offset: Size = 0
+  while offset < codes.size {
+    code = read_code(state, word_at(codes, offset))
+    if code.size > packet_size - offset { break }
+    size += (code.char else panic("the writer's codes are all characters")).utf8_size()
+    state = code.state
+    offset += code.size
+  }
+
+  // A verbatim message may hold more.
+  max(size, packet_size - 1)
 }

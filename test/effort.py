@@ -36,19 +36,40 @@ CASES = [
     ("encode(sample(spread(0x1F300, 0x400), LENGTH)).size", 7000),
     ("decode([u8(0x01), 0xB4].repeat(LENGTH)).size", 60),
     ('decode(concat([[0x7F], sample("привет", LENGTH), [0xFF]])) catch _ { "" }', 15),
+    (r'split("a" + sample("\u{301}", LENGTH), 140) catch _ { [] }', 150),
+]
+
+# Splitting these has the same limit for a small packet, and for ones that grow with the text.
+SPLIT_TEXTS = [
+    ('sample("Hi Jo", LENGTH)', 350),
+    ('sample("привет", LENGTH)', 680),
+    ('sample("我很好，", LENGTH)', 11000),
+    ('sample("🇵🇭", LENGTH)', 790),
+    (r'sample("\u{1}\u{2}", LENGTH)', 740),
+    # The whole of this is verbatim, but some of its parts aren't.
+    (r'"я".repeat(LENGTH / 4) + "\u{1}".repeat(LENGTH * 3 / 4)', 750),
+    ("sample(spread(0x1000, 0x400), LENGTH)", 59000),
+]
+CASES += [
+    (f"split({text}, {packet}).size", limit)
+    for text, limit in SPLIT_TEXTS
+    for packet in ("140", "LENGTH / 8", "LENGTH * 2 / 5")
 ]
 
 
-runs = [(call.replace("LENGTH", str(n)), n, limit) for call, limit in CASES for n in LENGTHS]
+runs = [(call, limit, HEAP_PER_CHARACTER) for call, limit in CASES]
+# This one's answer has a part for each character, which takes more memory.
+runs.append(('split(sample("Hi Jo", LENGTH), 1).size', 1400, 100))
+runs = [(call.replace("LENGTH", str(n)), n, *limits) for call, *limits in runs for n in LENGTHS]
 report = subprocess.run(
     ["stet", "eval", "manyscript.stet", "--cost"],
-    input=HELPERS + "\n".join(call for call, _, _ in runs), stdout=subprocess.PIPE, encoding="utf-8",
+    input=HELPERS + "\n".join(call for call, *_ in runs), stdout=subprocess.PIPE, encoding="utf-8",
 )
 costs = re.findall(r"(\d+) units of work, and (\d+) bytes of heap", report.stdout)
 if report.returncode != 0 or len(costs) != len(runs):
     sys.exit(f"Not every call was measured:\n{report.stdout}")
 
-for (call, length, limit), (work, heap) in zip(runs, costs):
+for (call, length, limit, heap_limit), (work, heap) in zip(runs, costs):
     print(f"{call}: {int(work) // length} units a character, {heap} bytes of heap")
     assert int(work) <= limit * length, f"that's over {limit} units"
-    assert int(heap) <= HEAP_PER_CHARACTER * length + HEAP_FOR_THE_TRAIL, "that's too much memory"
+    assert int(heap) <= heap_limit * length + HEAP_FOR_THE_TRAIL, "that's too much memory"

@@ -33,6 +33,13 @@ test "an emoji sequence stays whole, and is refused if it's longer than a packet
   expect split("ok {family}", 12) fails CharacterTooLong { offset: 3, size: 13 }
 }
 
+test "a million letters are split for small packets and for huge ones" {
+  text = "я".repeat(1_000_000)
+  letters = split(text, 140).map(part => (part.end - part.start) / 2)
+  expect letters == List.filled(7194, 139) + [34]
+  expect split(text, 500_000).map(part => (part.end - part.start) / 2) == [499_999, 499_999, 2]
+}
+
 test "the empty text has no parts" { expect split("", 1) == [] }
 
 test "a packet size below 1 is refused, even for the empty text" {
