@@ -31,6 +31,10 @@ Damaged is Shown {
 // The message for the bytes of a text's UTF-8 from `start` up to, but not including, `end`.
 pub data Part { message: List<u8>, start: Size, end: Size }
 
+// To keep words whole, a part may give up as much as a third of its visible characters. Full parts
+// ignore words, and take fewer packets.
+pub type Cutting = whole_words | full_parts
+
 // A packet size below 1.
 pub data InvalidPacketSize { size: Int }
 
@@ -99,9 +103,10 @@ pub fn decode(message: [u8]) -> Text fails Damaged {
 
 // Cuts a text between visible characters, into parts whose messages each fit a packet. Any of them
 // can be decoded by itself, and none says where it comes in the order.
-pub fn split(text: Str, packet_size: Int) -> List<Part> fails InvalidPacketSize | CharacterTooLong {
+pub fn split(text: Str, packet_size: Int, cutting: Cutting = :whole_words) -> List<Part>
+    fails InvalidPacketSize | CharacterTooLong {
   if packet_size < 1 { fail InvalidPacketSize { size: packet_size } }
-  splitter.split(text, packet_size)
+  splitter.split(text, packet_size, cutting)
 }
 
 // The UTF-8 of the text that a message stands for, or none if it's damaged.

@@ -6,7 +6,7 @@
 
 import unicode
 import ./codes { read_code }
-import ./manyscript { CharacterTooLong, Part, codes_of, encode, word_at }
+import ./manyscript { CharacterTooLong, Cutting, Part, codes_of, encode, word_at }
 import ./windows { initial_state }
 
 // Visible character number i runs from `edges[i]` to `edges[i + 1]`.
@@ -15,13 +15,13 @@ type Splitter { text: Str, edges: List<Size>, packet_size: Int }
 // The message for some visible characters, and the number of the one after them.
 data Piece { message: List<u8>, end: Size }
 
-pub fn split(text: Str, packet_size: Int) -> List<Part> fails CharacterTooLong {
+pub fn split(text: Str, packet_size: Int, cutting: Cutting) -> List<Part> fails CharacterTooLong {
   require packet_size >= 1
 
   splitter = Splitter { text, edges: edges_of(text), packet_size }
   var parts = List<Part>(), first: Size = 0
   while first < splitter.count() {
-    Piece { message, end } = take splitter.next_piece(first)
+    Piece { message, end } = take splitter.next_piece(first, cutting)
     parts.push(Part { message, start: splitter.edges[first], end: splitter.edges[end] })
     first = end
   }
@@ -54,12 +54,33 @@ fn Splitter.piece(self, first: Size, end: Size) -> Piece? {
   if message.size <= @packet_size { Piece { message, end } } else { none }
 }
 
-fn Splitter.next_piece(self, first: Size) -> Piece fails CharacterTooLong {
+fn Splitter.next_piece(self, first: Size, cutting: Cutting) -> Piece fails CharacterTooLong {
   if @piece(first, @count()) is some(rest) { return rest }
 
   size = encode(@between(first, first + 1)).size
   if size > @packet_size { fail CharacterTooLong { offset: @edges[first], size } }
-  @full_piece(first)
+
+  full = @full_piece(first)
+  match cutting {
+    :full_parts => full
+    :whole_words => @piece_of_words(first, full.end) else full
+  }
+}
+
+// Moves a cut back to just after the last separator. Returns none if there's no need, if it would
+// give up more than a third of the visible characters, or if the shorter text doesn't fit.
+fn Splitter.piece_of_words(self, first: Size, full_end: Size) -> Piece? {
+  var end = full_end
+  while not is_separator(@between(end - 1, end)) {
+    end -= 1
+    if 3 * (full_end - end) > full_end - first { return none }
+  }
+
+  if end == full_end { none } else { @piece(first, end) }
+}
+
+fn is_separator(visible: Str) -> Bool {
+  visible is " " | "\t" | "\n" | "\r" | "\r\n" | "。" | "、" | "，" | "！" | "？"
 }
 
 // The first visible character has to fit a packet, and all that are left mustn't.

@@ -5,6 +5,8 @@ fn described(parts: [Part]) -> List<(Text, Int, Int, Int)> {
   parts.map(part => (decode(part.message), Int(part.start), Int(part.end), Int(part.message.size)))
 }
 
+fn texts(parts: [Part]) -> List<Text> { parts.map(part => decode(part.message)) }
+
 const greeting = "Мамо, я вже в порту. Цілую!"
 const family = "👨\u{200D}👩\u{200D}👧\u{200D}👦"
 
@@ -13,8 +15,37 @@ test "a text that fits a packet is one part" {
 }
 
 test "a full part has no room for the next visible character" {
-  expect described(split(greeting, 18))
+  expect described(split(greeting, 18, :full_parts))
     == [("Мамо, я вже в пор", 0, 29, 18), ("ту. Цілую!", 29, 46, 11)]
+}
+
+test "by default, a cut moves back to just after the last separator" {
+  expect described(split(greeting, 18))
+    == [("Мамо, я вже в ", 0, 23, 15), ("порту. Цілую!", 23, 46, 14)]
+  expect described(split("妈，我很好，别担心。明天到新加坡", 16))
+    == [("妈，我很好，", 0, 18, 13), ("别担心。明天到", 18, 39, 15), ("新加坡", 39, 48, 7)]
+  expect texts(split("abcdef g hij", 10)) == ["abcdef g ", "hij"]
+  expect texts(split("abcdef g hij", 9)) == ["abcdef g ", "hij"]
+}
+
+test "it gives up at most a third of the visible characters, whatever their bytes" {
+  expect described(split("abcde fghij", 9)) == [("abcde ", 0, 6, 6), ("fghij", 6, 11, 5)]
+  expect described(split("abcd efghij", 9)) == [("abcd efgh", 0, 9, 9), ("ij", 9, 11, 2)]
+  expect texts(split("a {family}b", 15)) == ["a ", "{family}b"]
+  expect texts(split("{family} abc", 16)) == ["{family} ab", "c"]
+}
+
+test "the last part isn't cut back" { expect texts(split("abcde fgh", 9)) == ["abcde fgh"] }
+
+test "each separator stays with the words before it" {
+  separator = each(" ", "\t", "\n", "\r", "\r\n", "。", "、", "，", "！", "？")
+  expect texts(split("abcdefg{separator}hijkl", 11)) == ["abcdefg{separator}", "hijkl"]
+}
+
+test "nothing else is a separator, and nor is one that has a mark" {
+  other = each(",", ".", "!", "?", "\u{B}", "\u{A0}", "\u{3000}", "．", " \u{301}", "。\u{301}")
+  text = "abcdefghi{other}jklmnop"
+  expect split(text, 14) == split(text, 14, :full_parts)
 }
 
 test "each part pays for its own window, so it reads without the others" {
@@ -23,9 +54,11 @@ test "each part pays for its own window, so it reads without the others" {
 }
 
 test "a letter keeps its marks, and CR LF and a flag stay whole" {
-  expect described(split("abce\u{301}", 5)) == [("abc", 0, 3, 3), ("e\u{301}", 3, 6, 3)]
-  expect described(split("ab\r\ncd", 3)) == [("ab", 0, 2, 2), ("\r\nc", 2, 5, 3), ("d", 5, 6, 1)]
-  expect described(split("🇵🇭🇮🇩", 6)) == [("🇵🇭", 0, 8, 4), ("🇮🇩", 8, 16, 4)]
+  expect described(split("abce\u{301}", 5, :full_parts))
+    == [("abc", 0, 3, 3), ("e\u{301}", 3, 6, 3)]
+  expect described(split("ab\r\ncd", 3, :full_parts))
+    == [("ab", 0, 2, 2), ("\r\nc", 2, 5, 3), ("d", 5, 6, 1)]
+  expect described(split("🇵🇭🇮🇩", 6, :full_parts)) == [("🇵🇭", 0, 8, 4), ("🇮🇩", 8, 16, 4)]
 }
 
 test "an emoji sequence stays whole, and is refused if it's longer than a packet" {
