@@ -105,8 +105,20 @@ pub fn decode(message: [u8]) -> Text fails Damaged {
 // can be decoded by itself, and none says where it comes in the order.
 pub fn split(text: Str, packet_size: Int, cutting: Cutting = :whole_words) -> List<Part>
     fails InvalidPacketSize | CharacterTooLong {
-  if packet_size < 1 { fail InvalidPacketSize { size: packet_size } }
+  check_packet_size(packet_size)
   splitter.split(text, packet_size, cutting)
+}
+
+// Like split, for bytes that haven't been checked.
+pub fn split_utf8(bytes: [u8], packet_size: Int, cutting: Cutting = :whole_words) -> List<Part>
+    fails InvalidPacketSize | InvalidText | CharacterTooLong {
+  check_packet_size(packet_size)
+  text = bytes.utf8() else fail InvalidText { offset: first_fault(bytes) }
+  splitter.split(text, packet_size, cutting)
+}
+
+fn check_packet_size(size: Int) fails InvalidPacketSize {
+  if size < 1 { fail InvalidPacketSize { size } }
 }
 
 // The UTF-8 of the text that a message stands for, or none if it's damaged.

@@ -1,4 +1,6 @@
-import manyscript { CharacterTooLong, InvalidPacketSize, Part, decode, split }
+import manyscript {
+  CharacterTooLong, InvalidPacketSize, InvalidText, Part, decode, split, split_utf8,
+}
 
 // Each part's text, as it's decoded without the others, its start and end, and its message's size.
 fn described(parts: [Part]) -> List<(Text, Int, Int, Int)> {
@@ -78,6 +80,20 @@ test "the empty text has no parts" { expect split("", 1) == [] }
 test "a packet size below 1 is refused, even for the empty text" {
   size = each(0, -1, Int.min_value())
   expect split(each("", "a", family), size) fails InvalidPacketSize { size }
+}
+
+test "bytes are refused for the packet size, then as invalid, and then for a long character" {
+  bytes: List<u8> = [0xD1, 0x8F, 0x61, 0x62, 0xFF]
+  expect split_utf8(bytes, 0) fails InvalidPacketSize { size: 0 }
+  expect split_utf8(bytes, 1) fails InvalidText { offset: 4 }
+  expect split_utf8(bytes[..4], 1) fails CharacterTooLong { offset: 0, size: 2 }
+  expect split_utf8([], 0) fails InvalidPacketSize { size: 0 }
+}
+
+test "valid bytes give the same parts as their text" {
+  expect split_utf8(greeting, 18) == split(greeting, 18)
+  expect split_utf8(greeting, 18, :full_parts) == split(greeting, 18, :full_parts)
+  expect split_utf8([], 1) == []
 }
 
 test "refusals say what's wrong" {
