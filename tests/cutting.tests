@@ -1,0 +1,147 @@
+// A slow, plain version of the rules for splitting in NOTES.md. It measures every possible cut, and
+// must share nothing with splitter.stet.
+
+import manyscript { CharacterTooLong, Cutting, Part, decode, encode, split }
+import random
+import unicode
+
+const separators: List<Text> = [" ", "\t", "\n", "\r", "\r\n", "。", "、", "，", "！", "？"]
+
+// Returns each part that the rules allow at an offset, or none at all if they refuse the text
+// there.
+fn allowed_parts(text: Str, start: Size, packet_size: Int, cutting: Cutting) -> List<Part> {
+  visible = unicode.graphemes(text[start..]).list()
+
+  // Number i has i + 1 visible characters.
+  var parts = List<Part>(), end = start
+  for character in visible {
+    end += character.size
+    parts.push(Part { message: encode(text[start..end]), start, end })
+  }
+
+  fits = parts.map(part => part.message.size <= packet_size)
+  if fits.last() == true { return [parts[parts.size - 1]] }
+  if not fits[0] { return [] }
+
+  var allowed = List<Part>()
+  for full in 0..parts.size - 1 {
+    if not fits[full] or fits[full + 1] { continue }
+    if cutting == :whole_words
+        and visible[..full + 1].find_last_where(character => separators.has("{character}"))
+          is some(last)
+        and full - last <= (full + 1) / 3
+        and fits[last] {
+      allowed.push(parts[last])
+    } else {
+      allowed.push(parts[full])
+    }
+  }
+
+  allowed
+}
+
+// Every offset at which some series of allowed parts would stop, with a refusal.
+fn allowed_refusals(text: Str, packet_size: Int, cutting: Cutting) -> List<CharacterTooLong> {
+  var refusals = List<CharacterTooLong>(), starts: List<Size> = [0]
+  while starts.pop() is some(start) {
+    if start == text.size { continue }
+    parts = allowed_parts(text, start, packet_size, cutting)
+    for part in parts { starts.push_unique(part.end) }
+    if parts.is_empty() {
+      size = encode(unicode.first_graphemes(text[start..], 1)).size
+      refusals.push(CharacterTooLong { offset: start, size })
+    }
+  }
+
+  refusals
+}
+
+fn check_split(text: Str, packet_size: Int, cutting: Cutting) {
+  parts = split(text, packet_size, cutting) catch CharacterTooLong(refusal) {
+    expect allowed_refusals(text, packet_size, cutting).has(refusal)
+    return
+  }
+
+  var received = ""
+  for part in parts {
+    expect allowed_parts(text, received.size, packet_size, cutting).has(part)
+    received += decode(part.message)
+  }
+
+  expect received == text
+}
+
+// Separators, and characters that join others or stop them from joining.
+const special =
+  "    \t\n\r\r\n。、，！？\u{1}\u{7F}\u{301}\u{200D}\u{FE0F}\u{600}\u{94D}\u{1100}\u{1161}🇵🇭👨🏽"
+
+fn mixed_text(edit rng: random.Rng) -> Text {
+  starts = [0, 0x61, 0xE0, 0x3B1, 0x430, 0x915, 0xB95, 0x1200, 0x3041, 0x4E00, 0xAC00, 0x1F600]
+  specials = special.char_list()
+  var text = ""
+  for _ in 0..rng.below(12) {
+    start = starts[rng.below(starts.size)]
+    spread = [4, 26, 380][rng.below(3)]
+    for _ in 0..rng.below(8) {
+      text.push_char(Char.of(u32(start + rng.below(spread))) else panic("none is a surrogate"))
+    }
+
+    for _ in 0..rng.below(4) { text.push_char(specials[rng.below(specials.size)]) }
+  }
+
+  text
+}
+
+fn check_mixture(seed: Int) {
+  var rng = random.new(seed)
+  text = mixed_text(edit rng)
+  packet_size = 1 + rng.below(encode(text).size + 2)
+  for cutting in Cutting.all { check_split(text, packet_size, cutting) }
+}
+
+// The plain version takes cubic time. test/large.py splits long texts.
+type ShortText = Text where it.size <= 300
+
+test "any text is split as the rules say" (text: ShortText, packet_size: u8, cutting: Cutting) {
+  check_split(text, Int(packet_size) + 1, cutting)
+}
+
+test "so is any mixture of scripts, marks and separators" (seed: u32) { check_mixture(seed) }
+
+test "so is each of 2,000 mixtures" {
+  for seed in 0..2000 { check_mixture(seed) }
+}
+
+// Each of these takes a byte less once the letter that's named is added.
+const dearer_without_ba = "ኩኾሥሶጲኄካክፌቑኁፈደ፜ዹዅ፮ዙጱሥሰኑጋ"
+
+const dearer_without_vav =
+  "a\u{656}\u{353}\u{355}\u{E0070}\u{A8E1}\u{A8EB}\u{A8E9}\u{59D}\u{59A}\u{5B7}\u{E0071}"
+
+test "a cut doesn't move back if the shorter text wouldn't fit" {
+  words = "{dearer_without_ba} "
+  expect encode(words).size == 41 and encode(words + "ባ").size == 40
+  expect split(words + "ባabc", 40).map(part => decode(part.message)) == [words + "ባ", "abc"]
+}
+
+test "the rest is one part if it fits, even if less of it wouldn't" {
+  expect encode(dearer_without_ba).size == 40
+  expect split(dearer_without_ba + "ባ", 39).size == 1
+
+  expect encode(dearer_without_vav).size == 26
+  expect split(dearer_without_vav + "\u{5F0}", 25).size == 1
+}
+
+test "otherwise a first character that's too long is refused, even if more would fit" {
+  expect split(dearer_without_vav + "\u{5F0}abc", 25) fails CharacterTooLong { offset: 0, size: 26 }
+}
+
+test "texts whose messages shrink as they grow are split as the rules say, for every packet" {
+  text = each(
+    "{dearer_without_ba} ባabc",
+    "ab {dearer_without_ba}ባ。ባ",
+    "ab{dearer_without_vav}\u{5F0} c",
+  )
+  cutting = each(Cutting.all)
+  for packet_size in 1..50 { check_split(text, packet_size, cutting) }
+}
