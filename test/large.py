@@ -1,5 +1,5 @@
 #!/usr/bin/env python3
-"""Runs texts of a million characters through the built benchmark, which checks that they come back.
+"""Runs texts of a million characters through the built benchmarks, which check that they come back.
 
 Each takes a few seconds at most. If the effort for a character grew with the text, it would take
 hours.
@@ -37,3 +37,33 @@ for name, (text, price) in TEXTS.items():
     print(f"{name}: {report}")
     size = int(report.split(" coded")[0].split()[-1])
     assert size <= price * len(text), f"{name} took {size} bytes"
+
+
+def split(text, packet_size):
+    return subprocess.run(
+        ["tmp/split", str(packet_size)], input=text.encode(), capture_output=True, timeout=120
+    )
+
+
+# Each text, its packet size, and how many parts it has, whether or not words are kept whole.
+SPLITS = {
+    "one letter in small packets": (repeated("я"), 140, 7195),
+    "one letter in huge packets": (repeated("я"), 500_000, 3),
+    "one letter in the largest packet": (repeated("я"), 2**63 - 1, 1),
+    "a part for each character": (repeated("a "), 1, CHARACTERS),
+    "control characters, which go verbatim": (repeated("\x01\x02"), 400_001, 3),
+    "flags, whose edges depend on all those before": (repeated("🇵🇭"), 140, 7353),
+    "one visible character": ("a" + repeated("\u0301"), 2 * CHARACTERS, 1),
+    "words in two alphabets": (repeated("привет नमस्ते "), 400_000, 3),
+    "Ethiopic, which keeps the beam full": (drawn(0x1200, 0x135A), 700_000, 3),
+}
+
+subprocess.run(["stet", "build", "bench/split.stet", "-o", "tmp/split"], check=True)
+for name, (text, packet_size, count) in SPLITS.items():
+    report = split(text, packet_size)
+    print(f"{name}: {report.stdout.decode()}{report.stderr.decode()}")
+    assert report.returncode == 0 and report.stdout.count(f": {count} parts".encode()) == 2
+
+refused = split(repeated("я") + "a" + repeated("\u0301"), 140)
+assert refused.returncode == 1
+assert b"character at byte 2000000 needs a packet of 1000003 bytes" in refused.stderr, refused.stderr
