@@ -3,7 +3,8 @@
 pub module
 
 import ./codes { read_code, verbatim_tag }
-import ./meaning { can_be_completed, extend_prefix, meaning_of, word_of }
+import ./meaning { can_be_completed, extend_prefix, meaning_is_bounded, meaning_of, word_of }
+import ./parts { is_refusal, is_split }
 import ./planner
 import ./splitter
 import ./windows { initial_state }
@@ -55,16 +56,20 @@ CharacterTooLong is Shown {
 // Returns the message for a text. It's at most one byte longer than the text's UTF-8.
 pub fn encode(text: Str) -> List<u8> {
   claim result.size <= text.size + 1
+  claim text.size <= 4 * result.size
   claim text_of(result) == some(text.bytes)
   claim never panics
   claim terminates
 
   message = codes_of(text)
+  proof meaning_is_bounded(initial_state, message)
   if message.size <= text.size + 1 { message } else { concat([[verbatim_tag], text]) }
 }
 
 // Returns a text's codes, even if a verbatim message would be shorter.
 internal fn codes_of(text: Str) -> List<u8> {
+  claim meaning_of(initial_state, result) is some(meaning) and meaning.text == text.bytes
+
   writer.write(text, planner.plan(text)) catch _ {
     panic("the planner only takes turns that reach their characters")
   }
@@ -105,6 +110,12 @@ pub fn decode(message: [u8]) -> Text fails Damaged {
 // can be decoded by itself, and none says where it comes in the order.
 pub fn split(text: Str, packet_size: Int, cutting: Cutting = :whole_words) -> List<Part>
     fails InvalidPacketSize | CharacterTooLong {
+  claim never panics
+  claim terminates
+  claim (fails InvalidPacketSize) == (packet_size < 1)
+  claim if fails CharacterTooLong(refusal) { is_refusal(text, packet_size, refusal) }
+  claim if succeeds { is_split(text, packet_size, result) }
+
   check_packet_size(packet_size)
   splitter.split(text, packet_size, cutting)
 }
@@ -112,6 +123,19 @@ pub fn split(text: Str, packet_size: Int, cutting: Cutting = :whole_words) -> Li
 // Like split, for bytes that haven't been checked.
 pub fn split_utf8(bytes: [u8], packet_size: Int, cutting: Cutting = :whole_words) -> List<Part>
     fails InvalidPacketSize | InvalidText | CharacterTooLong {
+  claim never panics
+  claim terminates
+  claim (fails InvalidPacketSize) == (packet_size < 1)
+  claim (fails InvalidText) == (packet_size >= 1 and not is_utf8(bytes))
+  claim if fails InvalidText { offset } { is_first_fault(bytes, offset) }
+  claim if fails CharacterTooLong(refusal) {
+    bytes.utf8() is some(text) and is_refusal(text, packet_size, refusal)
+  }
+
+  claim if succeeds {
+    bytes.utf8() is some(text) and is_split(text, packet_size, result)
+  }
+
   check_packet_size(packet_size)
   text = bytes.utf8() else fail InvalidText { offset: first_fault(bytes) }
   splitter.split(text, packet_size, cutting)
@@ -122,7 +146,7 @@ fn check_packet_size(size: Int) fails InvalidPacketSize {
 }
 
 // The UTF-8 of the text that a message stands for, or none if it's damaged.
-spec fn text_of(message: [u8]) -> [u8]? {
+internal spec fn text_of(message: [u8]) -> [u8]? {
   if message.first() != verbatim_tag { return (try meaning_of(initial_state, message)).text }
   if is_utf8(message[1..]) { message[1..] } else { none }
 }

@@ -54,6 +54,16 @@ proof fn later_bytes_are_ignored(state: State, word: u32, other: u32) {
   claim read_code(state, other) == read_code(state, word)
 }
 
+// Each code has at least one byte, and its character at most four.
+pub proof fn meaning_is_bounded(state: State, bytes: [u8]) {
+  decreases bytes.size
+
+  claim if meaning_of(state, bytes) is some(meaning) { meaning.text.size <= 4 * bytes.size }
+
+  code = read_code(state, word_of(bytes))
+  if code.size <= bytes.size { meaning_is_bounded(code.state, bytes[code.size..]) }
+}
+
 // Codes that follow a whole message are read from the state that it ends in.
 proof fn meanings_join(state: State, front: [u8], back: [u8]) {
   decreases front.size

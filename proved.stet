@@ -1,6 +1,6 @@
 // Laws that involve both encoding and decoding. The package's users can't import this file.
 
-import ./manyscript { decode, encode, encode_utf8 }
+import ./manyscript { Cutting, decode, encode, encode_utf8, split }
 import ./meaning { cut_char_can_be_completed, cut_code_is_char }
 import ./windows { initial_state }
 
@@ -21,6 +21,26 @@ pub fn accepted_bytes_come_back(bytes: [u8]) -> Bool {
 
   message = encode_utf8(bytes) catch _ { return true }
   decode(message).bytes == bytes
+}
+
+// Decoding each part by itself succeeds, and gives its own bytes of the text. In order, those are
+// the whole text.
+pub fn parts_come_back(text: Str, packet_size: Int, cutting: Cutting) -> Bool {
+  claim never panics
+  claim terminates
+  claim succeeds and result
+
+  parts = split(text, packet_size, cutting) catch _ { return true }
+  var received = List<u8>()
+  for i, part in parts {
+    invariant received == text.bytes[..if i == 0 { 0 } else { parts[i - 1].end }]
+
+    own = decode(part.message)
+    if own != text[part.start..part.end] { return false }
+    received.extend(own)
+  }
+
+  received == text.bytes
 }
 
 // A sound message that has only lost its end is never blamed for a code that isn't a character.

@@ -6,11 +6,14 @@
 
 import unicode
 import ./codes { read_code }
-import ./manyscript { CharacterTooLong, Cutting, Part, codes_of, encode, word_at }
+import ./manyscript { CharacterTooLong, Cutting, Part, codes_of, encode, text_of, word_at }
+import ./meaning { meaning_of }
+import ./parts { are_edges, are_edges_so_far, is_refusal, is_split, is_packed }
 import ./windows { initial_state }
 
 // Visible character number i runs from `edges[i]` to `edges[i + 1]`.
 type Splitter { text: Str, edges: List<Size>, packet_size: Int }
+  claim are_edges(@text, @edges), @packet_size >= 1
 
 // The message for some visible characters, and the number of the one after them.
 data Piece { message: List<u8>, end: Size }
@@ -18,9 +21,25 @@ data Piece { message: List<u8>, end: Size }
 pub fn split(text: Str, packet_size: Int, cutting: Cutting) -> List<Part> fails CharacterTooLong {
   require packet_size >= 1
 
+  claim never panics
+  claim terminates
+  claim if succeeds { is_split(text, packet_size, result) }
+  claim if fails refusal { is_refusal(text, packet_size, refusal) }
+
   splitter = Splitter { text, edges: edges_of(text), packet_size }
   var parts = List<Part>(), first: Size = 0
   while first < splitter.count() {
+    decreases splitter.count() - first
+    invariant first <= splitter.count()
+    invariant splitter.edges[first] == if parts.last() is some(last) { last.end } else { 0 }
+    invariant every i, part in parts {
+      part.start == if i == 0 { 0 } else { parts[i - 1].end }
+    }
+
+    invariant every part in parts {
+      is_packed(text, packet_size, part) and splitter.edges.has(part.end)
+    }
+
     Piece { message, end } = take splitter.next_piece(first, cutting)
     parts.push(Part { message, start: splitter.edges[first], end: splitter.edges[end] })
     first = end
@@ -30,9 +49,15 @@ pub fn split(text: Str, packet_size: Int, cutting: Cutting) -> List<Part> fails 
 }
 
 // Returns the offset of each visible character, and then the text's size.
-fn edges_of(text: Str) -> List<Size> {
+pub fn edges_of(text: Str) -> List<Size> {
+  claim never panics
+  claim terminates
+  claim are_edges(text, result)
+
   var edges: List<Size> = [0], offset: Size = 0
   while offset < text.size {
+    invariant text.is_boundary(offset) and are_edges_so_far(text, edges) and edges.last() == offset
+
     offset += unicode.first_graphemes(text[offset..], 1).size
     edges.push(offset)
   }
@@ -42,10 +67,33 @@ fn edges_of(text: Str) -> List<Size> {
 
 fn Splitter.count(self) -> Size { @edges.size - 1 }
 
-fn Splitter.between(self, first: Size, end: Size) -> Str { @text[@edges[first]..@edges[end]] }
+fn Splitter.between(self, first: Size, end: Size) -> Str {
+  require first < end < @edges.size
+
+  @text[@edges[first]..@edges[end]]
+}
+
+// The test of the text's own size rules out nothing more, by encode's claims, but a proof can't
+// suppose that a call returns if the code never makes it.
+spec fn Splitter.fits(self, first: Size, end: Size) -> Bool {
+  first < end < @edges.size
+    and @between(first, end).size / 4 <= @packet_size
+    and encode(@between(first, end)).size <= @packet_size
+}
+
+spec fn Splitter.holds(self, first: Size, piece: Piece) -> Bool {
+  @fits(first, piece.end)
+    and piece.message == encode(@between(first, piece.end))
+    and text_of(piece.message) == some(@between(first, piece.end).bytes)
+}
 
 // Returns none if these visible characters don't fit a packet.
 fn Splitter.piece(self, first: Size, end: Size) -> Piece? {
+  require first < end < @edges.size
+
+  claim (result is not none) == @fits(first, end)
+  claim if result is some(piece) { piece.end == end and @holds(first, piece) }
+
   text = @between(first, end)
 
   // A message is at least a quarter of its text's size, so a long text needn't be encoded.
@@ -55,6 +103,17 @@ fn Splitter.piece(self, first: Size, end: Size) -> Piece? {
 }
 
 fn Splitter.next_piece(self, first: Size, cutting: Cutting) -> Piece fails CharacterTooLong {
+  require first < @count()
+
+  claim never panics
+  claim terminates
+  claim if succeeds { @holds(first, result) }
+  claim if fails CharacterTooLong { offset, size } {
+    offset == @edges[first]
+      and size == encode(@between(first, first + 1)).size
+      and size > @packet_size
+  }
+
   if @piece(first, @count()) is some(rest) { return rest }
 
   size = encode(@between(first, first + 1)).size
@@ -70,6 +129,12 @@ fn Splitter.next_piece(self, first: Size, cutting: Cutting) -> Piece fails Chara
 // Moves a cut back to just after the last separator. Returns none if there's no need, if it would
 // give up more than a third of the visible characters, or if the shorter text doesn't fit.
 fn Splitter.piece_of_words(self, first: Size, full_end: Size) -> Piece? {
+  require first < full_end < @edges.size
+
+  claim never panics
+  claim terminates
+  claim if result is some(piece) { @holds(first, piece) }
+
   var end = full_end
   while not is_separator(@between(end - 1, end)) {
     end -= 1
@@ -83,8 +148,13 @@ fn is_separator(visible: Str) -> Bool {
   visible is " " | "\t" | "\n" | "\r" | "\r\n" | "。" | "、" | "，" | "！" | "？"
 }
 
-// The first visible character has to fit a packet, and all that are left mustn't.
 fn Splitter.full_piece(self, first: Size) -> Piece {
+  proved require first < @count(), @fits(first, first + 1), not @fits(first, @count())
+
+  claim never panics
+  claim terminates
+  claim @holds(first, result) and result.end < @count() and not @fits(first, result.end + 1)
+
   start = @edges[first]
   estimate = estimate_fitting_size(@text[start..], @packet_size)
   var end = first + 1
@@ -92,10 +162,18 @@ fn Splitter.full_piece(self, first: Size) -> Piece {
 
   if take @piece(first, end) is some(fitting) {
     var full = fitting
-    loop { full = @piece(first, full.end + 1) else return full }
+    loop {
+      decreases @count() - full.end
+      invariant @holds(first, full)
+
+      full = @piece(first, full.end + 1) else return full
+    }
   }
 
   loop {
+    decreases end
+    invariant first < end <= @count() and not @fits(first, end)
+
     end -= 1
     if take @piece(first, end) is some(full) { return full }
   }
@@ -108,11 +186,19 @@ fn Splitter.full_piece(self, first: Size) -> Piece {
 // paths before that are within its slack of each other. So the error has a limit that doesn't
 // depend on the packet's size. A binary search would take more tries for a larger packet.
 fn estimate_fitting_size(text: Str, packet_size: Int) -> Int {
+  require packet_size >= 1
+
+  claim never panics
+  claim terminates
+
   // No code is shorter than a byte, so these are all the characters that could fit.
   codes = codes_of(text.first_chars(packet_size))
   var state = initial_state, size = 0
   var offset: Size = 0
   while offset < codes.size {
+    invariant offset <= codes.size and meaning_of(state, codes[offset..]) is not none
+    invariant 0 <= size <= 4 * offset
+
     code = read_code(state, word_at(codes, offset))
     if code.size > packet_size - offset { break }
     size += (code.char else panic("the writer's codes are all characters")).utf8_size()
