@@ -7,11 +7,8 @@ import ./splitter { edges_of }
 
 // Whether these are the offset of each visible character in order, and then the text's size.
 pub spec fn are_edges(text: Str, edges: [Size]) -> Bool {
-  are_edges_so_far(text, edges) and edges.last() == text.size
-}
-
-pub spec fn are_edges_so_far(text: Str, edges: [Size]) -> Bool {
   edges.first() == 0
+    and edges.last() == text.size
     and (every edge in edges { text.is_boundary(edge) })
     and (every i in 0..edges.size {
       every j in 0..i { edges[j] < edges[i] }
@@ -22,7 +19,7 @@ pub spec fn are_edges_so_far(text: Str, edges: [Size]) -> Bool {
 }
 
 // Whether a part has some of the text, as an ordinary message that fits a packet.
-pub spec fn is_packed(text: Str, packet_size: Int, part: Part) -> Bool {
+spec fn is_packed(text: Str, packet_size: Int, part: Part) -> Bool {
   part.start < part.end
     and text.is_boundary(part.start)
     and text.is_boundary(part.end)

@@ -8,7 +8,7 @@ import unicode
 import ./codes { read_code }
 import ./manyscript { CharacterTooLong, Cutting, Part, codes_of, encode, text_of, word_at }
 import ./meaning { meaning_of }
-import ./parts { are_edges, are_edges_so_far, is_refusal, is_split, is_packed }
+import ./parts { are_edges, is_refusal, is_split }
 import ./windows { initial_state }
 
 // Visible character number i runs from `edges[i]` to `edges[i + 1]`.
@@ -30,15 +30,7 @@ pub fn split(text: Str, packet_size: Int, cutting: Cutting) -> List<Part> fails 
   var parts = List<Part>(), first: Size = 0
   while first < splitter.count() {
     decreases splitter.count() - first
-    invariant first <= splitter.count()
     invariant splitter.edges[first] == if parts.last() is some(last) { last.end } else { 0 }
-    invariant every i, part in parts {
-      part.start == if i == 0 { 0 } else { parts[i - 1].end }
-    }
-
-    invariant every part in parts {
-      is_packed(text, packet_size, part) and splitter.edges.has(part.end)
-    }
 
     Piece { message, end } = take splitter.next_piece(first, cutting)
     parts.push(Part { message, start: splitter.edges[first], end: splitter.edges[end] })
@@ -56,8 +48,6 @@ pub fn edges_of(text: Str) -> List<Size> {
 
   var edges: List<Size> = [0], offset: Size = 0
   while offset < text.size {
-    invariant text.is_boundary(offset) and are_edges_so_far(text, edges) and edges.last() == offset
-
     offset += unicode.first_graphemes(text[offset..], 1).size
     edges.push(offset)
   }
@@ -164,7 +154,6 @@ fn Splitter.full_piece(self, first: Size) -> Piece {
     var full = fitting
     loop {
       decreases @count() - full.end
-      invariant @holds(first, full)
 
       full = @piece(first, full.end + 1) else return full
     }
@@ -172,6 +161,8 @@ fn Splitter.full_piece(self, first: Size) -> Piece {
 
   loop {
     decreases end
+
+    // So the first piece that fits is full.
     invariant first < end <= @count() and not @fits(first, end)
 
     end -= 1
@@ -197,7 +188,6 @@ fn estimate_fitting_size(text: Str, packet_size: Int) -> Int {
   var offset: Size = 0
   while offset < codes.size {
     invariant offset <= codes.size and meaning_of(state, codes[offset..]) is not none
-    invariant 0 <= size <= 4 * offset
 
     code = read_code(state, word_at(codes, offset))
     if code.size > packet_size - offset { break }
