@@ -26,12 +26,51 @@ fn main() {
 | `encode(text: Str)` | The message, as a `List<u8>` | Nothing |
 | `encode_utf8(bytes: [u8])` | The same, for bytes that haven't been checked | `InvalidText { offset }`, where the offset counts bytes from 0 |
 | `decode(message: [u8])` | The `Text` | `Damaged`, which is `:truncated(offset)` or `:not_a_character(offset)` |
+| `split(text: Str, packet_size: Int, cutting = :whole_words)` | A `List<Part>`, in order | `InvalidPacketSize { size }` or `CharacterTooLong { offset, size }` |
+| `split_utf8(bytes: [u8], packet_size: Int, cutting = :whole_words)` | The same, for bytes that haven't been checked | Those, or `InvalidText { offset }` |
 
 A message has no length or checksum, so send it over a link that keeps it whole. One that's damaged
 may decode to other text.
 
 demo/main.stet shows messages in several languages. Build it with
 `stet build demo/main.stet -o tmp/demo`, and run `tmp/demo`.
+
+## Splitting a long text
+If your link carries packets of a fixed size, such as 140 bytes for SMS, split the text to fit them.
+Don't cut a message, since its later pieces would be unreadable.
+
+```stet
+import crew/manyscript
+
+fn main() {
+  text = "Мамо, я вже в порту. Цілую!"
+  for part in manyscript.split(text, 18) {
+    // 0 to 23 in 15 bytes: Мамо, я вже в
+    // 23 to 46 in 14 bytes: порту. Цілую!
+    words = manyscript.decode(part.message)
+    Console.print("{part.start} to {part.end} in {part.message.size} bytes: {words}")
+  }
+}
+```
+
+A part's `message` is the ordinary message for `text[part.start..part.end]`, so `decode` reads it by
+itself, and you can show which words weren't delivered. Positions count bytes of UTF-8 from 0.
+
+**Parts carry no order of their own.** They have no header or number, so the reader can't tell that one
+is missing or out of turn. If your link doesn't see to that, number them yourself, and leave room for
+the number in the packet size.
+
+Cuts only fall between visible characters (Unicode's extended grapheme clusters), so a letter keeps its
+marks, and an emoji sequence, a flag or CR LF stays whole. By default, a cut moves back to just after
+the part's last space, tab, line end or one of 。、，！？, if that gives up no more than a third of its
+visible characters and the shorter text still fits. To ignore words and use fewer packets, call
+`split(text, 140, :full_parts)`. The empty text has no parts.
+
+A refusal gives no parts. They're checked in this order:
+1. `InvalidPacketSize`: the packet size is below 1.
+2. `InvalidText`: the bytes aren't UTF-8.
+3. `CharacterTooLong`: the visible character at `offset` would begin a part, but its own message takes
+   `size` bytes, which is more than a packet. A family emoji can take 13.
 
 ## Size and speed
 These are totals for some 4,000 lines of translated software messages in each language, of 15 to 200
@@ -56,6 +95,10 @@ decode. Time and memory grow in line with the text. The slowest input that we fo
 character. To measure your own messages, build bench/main.stet in the same way as the demo, and give
 it one on each line of its standard input.
 
+Splitting encodes each part several times. A million Cyrillic letters take about 0.1 s, and a million
+random Ethiopic ones about 4 s. To measure your own text, build bench/split.stet, and give it a packet
+size as its argument and the text as its standard input.
+
 ## What's proved
 - Every valid text gets a message. No text can make `encode` panic or hang, and no bytes can do so to
   `encode_utf8`.
@@ -67,11 +110,19 @@ it one on each line of its standard input.
 - When `decode` refuses a message, everything before the failure's offset is sound, and the code there
   has the fault that the failure names. A sound message that has only lost its end is never refused
   as `:not_a_character`.
+- Every part of a split fits its packet, isn't empty, and is the ordinary message for the text between
+  its positions. Each decodes by itself, and in order they give exactly the text.
+- No cut falls inside a visible character.
+- No text, bytes or packet size can make `split` or `split_utf8` panic or hang.
+- Splitting refuses exactly the packet sizes below 1, and then exactly the bytes that aren't UTF-8, with
+  the offset of the first fault. Any other refusal gives the offset of a visible character whose own
+  message is longer than a packet, and that message's size. That it would begin a part is only tested.
 
 Where those proofs stop:
 - They assume that memory doesn't run out, and say that a call ends but not how soon.
 - They take a code's size and meaning from the decoder's own `read_code`. So the two ends are proved
   to agree with each other, and not with FORMAT.md.
+- They take visible characters from Stet's `unicode` package.
 
 ## What's only tested
 - **That messages are compact.** One part is proved: when asked to move a window, or to leave the
@@ -84,7 +135,11 @@ Where those proofs stop:
   their price. The figures above were measured by hand.
 - **That the effort for each character is bounded.** test/effort.py counts the work and the memory for
   thirteen kinds of input, including the slowest that we know, at 1,000 and 32,000 characters. It holds
-  each to a fixed limit for a character. test/large.py runs a million characters at a time.
+  each to a fixed limit for a character. It does the same for splitting seven kinds of text, into small
+  packets and ones that grow with the text. test/large.py runs a million characters at a time.
+- **Which cuts are chosen:** that parts are full, that words are kept whole, and that the rest is one part
+  if it fits. Splits and refusals of generated texts are compared with a plain version of the rules,
+  which measures every possible cut.
 - **That the bytes are those of FORMAT.md.** The decoder's texts, and the case and offset of its
   failures, are compared with those of a plain one that follows that page, and with codes that were
   worked by hand. That covers every code of up to three bytes, and a sample of those of four.
