@@ -1,15 +1,18 @@
 # Notes
 
 ## Open questions
-A message's size doesn't always grow with its text. The search is bounded and looks ahead, so once in
-a while a text takes more bytes than the same text with more after it. The rules for splitting don't
-allow for that, so we've decided these:
-- **What if moving a cut back to a separator makes the message too long?** The part stays full, since
-  rule 7 outranks keeping a word whole.
-- **What if a part could be full at more than one place?** Any of them will do, and the same text and
-  packet size always get the same one. Finding the first or the last would take many more tries.
-- **What if a visible character is too long by itself, but fits with all the text that's left?** We
-  send that text as the last part, and don't refuse it.
+The ticket says that a web address arrives in one part, and that a cut moves back to just before it and
+no further. On some texts that would break another rule, so we've decided these:
+- **What if an address is too long for a packet?** It's cut, since every part has to fit (rule 7), and
+  valid text isn't refused (rule 3). The first cut inside it still moves back, so it begins a part, and
+  from there it's cut like other text. The caller isn't told, and the reader can't open that link.
+- **What if an address begins inside a visible character?** A few signs, such as U+0600, join the "h"
+  after them. We count that whole visible character as part of the address, because of rule 8.
+- **What if the text before an address doesn't fit, though more of it did?** The cut moves further back,
+  to the nearest place that fits, which keeps both rule 7 and the address.
+- **What if an address begins a part and fits, but the part is full somewhere inside it?** The cut moves
+  forward to just after the address. Like the last question, that takes a message that gets shorter as
+  its text grows.
 
 ## Rules that must always hold
 1. What I send is what arrives: the same characters in the same order, with every combining mark
@@ -27,6 +30,8 @@ allow for that, so we've decided these:
 8. The parts, read in order, give exactly my text, and no cut falls inside a visible character.
 9. No text or packet size can crash or hang the program that splits it. The effort for each character
    is bounded, whatever those are.
+10. With words kept whole, my web address arrives in one part, if its own message fits a packet.
+11. The rule for web addresses moves no cut in a text that has none, or that's split into full parts.
 
 ## Other rules
 - A text's ordinary encoding is UTF-8.
@@ -43,5 +48,17 @@ allow for that, so we've decided these:
 - Unless the caller asks for full parts, a full part's cut moves back to just after its last separator,
   if that gives up no more than a third of its visible characters. A separator is a visible character
   that is just a space, a tab, LF, CR, CR LF, or one of 。、，！？.
+- With words kept whole, a cut that then falls inside a web address moves back to just before it,
+  however much that gives up. A cut just before or just after an address isn't inside it.
+- A web address begins with "http://" or "https://", in any mixture of small and capital ASCII letters,
+  even straight after a letter or a bracket. It runs up to the next separator, or to the end of the text.
+  Another "http://" or "https://" within it belongs to the same address.
+- Once in a while, a message gets shorter as its text grows. Then:
+  - If moving a cut back to a separator makes the message too long, the part stays full, unless that
+    cuts a web address.
+  - If a part could be full at more than one place, any of them will do, and the same text and packet
+    size always get the same one.
+  - If a visible character is too long by itself, but fits with all the text that's left, that text is
+    the last part, and isn't refused.
 - Splitting refuses a packet size below 1 first, then bytes that aren't UTF-8, and then a visible
   character that's too long. A refusal gives no parts.
