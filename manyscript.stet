@@ -32,8 +32,9 @@ Damaged is Shown {
 // The message for the bytes of a text's UTF-8 from `start` up to, but not including, `end`.
 pub data Part { message: List<u8>, start: Size, end: Size }
 
-// To keep words whole, a part may give up as much as a third of its visible characters. Full parts
-// ignore words, and take fewer packets.
+// To keep words whole, a part may give up as much as a third of its visible characters, or more to
+// keep a web address whole. An address that's too long for a packet is still cut. Full parts ignore
+// words and addresses, and take fewer packets.
 pub type Cutting = whole_words | full_parts
 
 // A packet size below 1.

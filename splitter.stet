@@ -11,8 +11,10 @@ import ./meaning { meaning_of }
 import ./parts { are_edges, is_refusal, is_split }
 import ./windows { initial_state }
 
-// Visible character number i runs from `edges[i]` to `edges[i + 1]`.
-type Splitter { text: Str, edges: List<Size>, packet_size: Int }
+// Visible character number i runs from `edges[i]` to `edges[i + 1]`. `in_address[i]` says whether a
+// cut just before it is inside a web address. That list is empty for full parts, which ignore
+// those.
+type Splitter { text: Str, edges: List<Size>, in_address: List<Bool>, packet_size: Int }
   claim are_edges(@text, @edges), @packet_size >= 1
 
 // The message for some visible characters, and the number of the one after them.
@@ -26,7 +28,9 @@ pub fn split(text: Str, packet_size: Int, cutting: Cutting) -> List<Part> fails 
   claim if succeeds { is_split(text, packet_size, result) }
   claim if fails refusal { is_refusal(text, packet_size, refusal) }
 
-  splitter = Splitter { text, edges: edges_of(text), packet_size }
+  edges = edges_of(text)
+  in_address: List<Bool> = if cutting is :whole_words { mark_addresses(text, edges) } else { [] }
+  splitter = Splitter { text, edges, in_address, packet_size }
   var parts = List<Part>(), first: Size = 0
   while first < splitter.count() {
     decreases splitter.count() - first
@@ -53,6 +57,24 @@ pub fn edges_of(text: Str) -> List<Size> {
   }
 
   edges
+}
+
+// Returns whether each edge is inside a web address.
+fn mark_addresses(text: Str, edges: [Size]) -> List<Bool> {
+  var in_address = List.filled(edges.size, false)
+  for i in 1..edges.size - 1 {
+    // An address's "h" is the last byte of its visible character, since no "t" joins an "h". It
+    // needn't be the first, since a sign such as U+0600 joins whatever letter follows it.
+    if in_address[i - 1] or begins_address(text.bytes[edges[i] - 1..]) {
+      in_address[i] = not is_separator(text[edges[i]..edges[i + 1]])
+    }
+  }
+
+  in_address
+}
+
+fn begins_address(bytes: [u8]) -> Bool {
+  bytes.starts_with_no_case_ascii("http://") or bytes.starts_with_no_case_ascii("https://")
 }
 
 fn Splitter.count(self) -> Size { @edges.size - 1 }
@@ -112,8 +134,16 @@ fn Splitter.next_piece(self, first: Size, cutting: Cutting) -> Piece fails Chara
   full = @full_piece(first)
   match cutting {
     :full_parts => full
-    :whole_words => @piece_of_words(first, full.end) else full
+    :whole_words => @keep_address_whole(first, @piece_of_words(first, full.end) else full)
   }
+}
+
+// Moves a cut that's inside a web address back to just before it. If the address begins the part,
+// or began in an earlier one, that would leave nothing, so the cut stays.
+fn Splitter.keep_address_whole(self, first: Size, take chosen: Piece) -> Piece {
+  var start = chosen.end
+  while start > first and @in_address[start] { start -= 1 }
+  if start == first or start == chosen.end { chosen } else { @piece(first, start) else chosen }
 }
 
 // Moves a cut back to just after the last separator. Returns none if there's no need, if it would

@@ -7,6 +7,34 @@ import unicode
 
 const separators: List<Text> = [" ", "\t", "\n", "\r", "\r\n", "。", "、", "，", "！", "？"]
 
+// The bytes of a web address, and of all of the visible character that it begins in.
+data Address { start: Int, end: Int }
+
+fn addresses_in(text: Str) -> List<Address> {
+  var addresses = List<Address>(), offset = 0, start: Int? = none
+  for character in unicode.graphemes(text) {
+    if separators.has("{character}") {
+      if start.take() is some(begun) { addresses.push(Address { start: begun, end: offset }) }
+    }
+
+    for at in offset..offset + character.size {
+      rest = text.bytes[at..].first_items(8).lower_ascii()
+      if rest.starts_with("http://") or rest.starts_with("https://") { start = start else offset }
+    }
+
+    offset += character.size
+  }
+
+  if start is some(begun) { addresses.push(Address { start: begun, end: offset }) }
+  addresses
+}
+
+// `fitting` has every part that fits and starts where the chosen one does.
+fn with_address_whole(chosen: Part, fitting: [Part], addresses: [Address]) -> Part {
+  address = addresses.first_where(it => it.start < chosen.end < it.end) else return chosen
+  fitting.first_where(part => part.end == address.start) else chosen
+}
+
 // Returns each part that the rules allow at an offset, or none at all if they refuse the text
 // there.
 fn allowed_parts(text: Str, start: Size, packet_size: Int, cutting: Cutting) -> List<Part> {
@@ -37,7 +65,9 @@ fn allowed_parts(text: Str, start: Size, packet_size: Int, cutting: Cutting) -> 
     }
   }
 
-  allowed
+  if cutting == :full_parts { return allowed }
+  fitting = parts.filter(part => part.message.size <= packet_size)
+  allowed.map(part => with_address_whole(part, fitting, addresses_in(text)))
 }
 
 // Every offset at which some series of allowed parts would stop, with a refusal.
@@ -110,6 +140,49 @@ test "so is any mixture of scripts, marks and separators" (seed: u32) { check_mi
 
 test "so is each of 2,000 mixtures" {
   for seed in 0..2000 { check_mixture(seed) }
+}
+
+// Beginnings of addresses, near misses, and what may come before, within or after one.
+const scraps: List<Text> = [
+  "http://",
+  "https://",
+  "HTTP://",
+  "hTtPs://",
+  "\u{600}http://",
+  "http:/",
+  "ttp://",
+  "httpss://",
+  "h",
+  "/",
+  "(",
+  "a.example/",
+  "?u=",
+  "море",
+  "照片",
+  "ኩኾሥ",
+  "👨🏽",
+  "\u{301}",
+  "\u{600}",
+  "\u{1}",
+  " ",
+  " ",
+  " ",
+  "\r\n",
+  "。",
+  "\u{3000}",
+]
+
+fn check_links(seed: Int) {
+  var rng = random.new(seed), text = ""
+  for _ in 0..rng.below(20) { text += scraps[rng.below(scraps.size)] }
+  packet_size = 1 + rng.below(encode(text).size + 2)
+  for cutting in Cutting.all { check_split(text, packet_size, cutting) }
+}
+
+test "any text with web addresses is split as the rules say" (seed: u32) { check_links(seed) }
+
+test "so is each of 2,000 texts with web addresses" {
+  for seed in 0..2000 { check_links(seed) }
 }
 
 // Each of these takes a byte less once the letter that's named is added.
