@@ -138,12 +138,28 @@ fn Splitter.next_piece(self, first: Size, cutting: Cutting) -> Piece fails Chara
   }
 }
 
-// Moves a cut that's inside a web address back to just before it. If the address begins the part,
-// or began in an earlier one, that would leave nothing, so the cut stays.
+// Moves a cut that's inside a web address back to just before it, or to the nearest place before
+// that which fits. The cut only stays inside an address that's too long for a packet.
 fn Splitter.keep_address_whole(self, first: Size, take chosen: Piece) -> Piece {
-  var start = chosen.end
-  while start > first and @in_address[start] { start -= 1 }
-  if start == first or start == chosen.end { chosen } else { @piece(first, start) else chosen }
+  var piece = chosen
+  while @in_address[piece.end] {
+    var start = piece.end
+    while start > first and @in_address[start] { start -= 1 }
+
+    // An earlier part has already cut this address.
+    if @in_address[start] { break }
+
+    // Moving back would leave nothing. But the whole address may fit, though less of it didn't.
+    if start == first {
+      var end = piece.end
+      while @in_address[end] { end += 1 }
+      return @piece(first, end) else piece
+    }
+
+    piece = @longest_piece(first, start)
+  }
+
+  piece
 }
 
 // Moves a cut back to just after the last separator. Returns none if there's no need, if it would
@@ -189,14 +205,25 @@ fn Splitter.full_piece(self, first: Size) -> Piece {
     }
   }
 
+  @longest_piece(first, end - 1)
+}
+
+// Returns the longest piece that fits and ends no later than `limit`.
+fn Splitter.longest_piece(self, first: Size, limit: Size) -> Piece {
+  proved require first < limit <= @count(), @fits(first, first + 1)
+
+  claim never panics
+  claim terminates
+  claim @holds(first, result) and result.end <= limit
+  claim result.end == limit or not @fits(first, result.end + 1)
+
+  var end = limit
   loop {
     decreases end
+    invariant first < end <= limit and (end == limit or not @fits(first, end + 1))
 
-    // So the first piece that fits is full.
-    invariant first < end <= @count() and not @fits(first, end)
-
+    if take @piece(first, end) is some(piece) { return piece }
     end -= 1
-    if take @piece(first, end) is some(full) { return full }
   }
 }
 

@@ -32,7 +32,11 @@ fn addresses_in(text: Str) -> List<Address> {
 // `fitting` has every part that fits and starts where the chosen one does.
 fn with_address_whole(chosen: Part, fitting: [Part], addresses: [Address]) -> Part {
   address = addresses.first_where(it => it.start < chosen.end < it.end) else return chosen
-  fitting.first_where(part => part.end == address.start) else chosen
+  if fitting.last_where(part => part.end <= address.start) is some(shorter) {
+    return with_address_whole(shorter, fitting, addresses)
+  }
+
+  fitting.first_where(part => part.start == address.start and part.end == address.end) else chosen
 }
 
 // Returns each part that the rules allow at an offset, or none at all if they refuse the text
@@ -99,6 +103,13 @@ fn check_split(text: Str, packet_size: Int, cutting: Cutting) {
   }
 
   expect received == text
+
+  // Whatever the rules above say, a link that could have been opened still can be.
+  for Address { start, end } in addresses_in(text) {
+    if cutting == :whole_words and encode(text[start..end]).size <= packet_size {
+      expect parts.any(part => part.start <= start and end <= part.end)
+    }
+  }
 }
 
 // Separators, and characters that join others or stop them from joining.
@@ -209,12 +220,39 @@ test "otherwise a first character that's too long is refused, even if more would
   expect split(dearer_without_vav + "\u{5F0}abc", 25) fails CharacterTooLong { offset: 0, size: 26 }
 }
 
+// This takes a byte less once "http://ዬዡ" is added.
+const dearer_without_link = "ሬ፛ሸ።ኅኦጥኽሱሡጆሕዝጹው኎ጚ፬ኣፘሑ፨ሤፒጋኳ"
+
+test "a cut moves further back if the text before an address wouldn't fit" {
+  text = "{dearer_without_link}http://ዬዡ/abc"
+  expect encode(dearer_without_link).size == 53
+  expect decode(split(text, 52, :full_parts)[0].message) == dearer_without_link + "http://ዬዡ"
+  expect split(text, 52).map(part => decode(part.message))
+    == [dearer_without_link.trim_suffix("ኳ"), "ኳhttp://ዬዡ/abc"]
+}
+
+test "and back again if that's inside another address" {
+  first = "http://{dearer_without_link}"
+  expect split("a {first} http://ዬዡ/abc", 61).map(part => decode(part.message))
+    == ["a ", "{first} ", "http://ዬዡ/abc"]
+}
+
+test "an address that fits a packet stays whole, even if less of it wouldn't fit" {
+  address = "http://{dearer_without_ba}ባ"
+  expect encode(address).size == 46
+  expect split("{address} ይሰ", 46, :full_parts)[0].end < address.size
+  expect split("{address} ይሰ", 46).map(part => decode(part.message)) == [address, " ይሰ"]
+}
+
 test "texts whose messages shrink as they grow are split as the rules say, for every packet" {
   text = each(
     "{dearer_without_ba} ባabc",
     "ab {dearer_without_ba}ባ。ባ",
     "ab{dearer_without_vav}\u{5F0} c",
+    "{dearer_without_link} http://ዬዡ/abc",
+    "a http://{dearer_without_link} http://ዬዡ/abc",
+    "a http://{dearer_without_ba}ባ ይሰ",
   )
   cutting = each(Cutting.all)
-  for packet_size in 1..50 { check_split(text, packet_size, cutting) }
+  for packet_size in 1..65 { check_split(text, packet_size, cutting) }
 }
