@@ -62,6 +62,10 @@ pub fn edges_of(text: Str) -> List<Size> {
 // Returns whether each edge is inside a web address.
 fn mark_addresses(text: Str, edges: [Size]) -> List<Bool> {
   var in_address = List.filled(edges.size, false)
+
+  // Most texts have no address, and this is far quicker than the loop.
+  if not text.contains("://") { return in_address }
+
   for i in 1..edges.size - 1 {
     // An address's "h" is the last byte of its visible character, since no "t" joins an "h". It
     // needn't be the first, since a sign such as U+0600 joins whatever letter follows it.

@@ -49,6 +49,11 @@ SPLIT_TEXTS = [
     # The whole of this is verbatim, but some of its parts aren't.
     (r'"я".repeat(LENGTH / 4) + "\u{1}".repeat(LENGTH * 3 / 4)', 750),
     ("sample(spread(0x1000, 0x400), LENGTH)", 59000),
+    ('sample("See http://a.example/7 ", LENGTH)', 430),
+    # One address, which is too long for any of the packets.
+    ('sample("http://", LENGTH)', 430),
+    # Each address is too long for the middle packet, and the part before it gives up nearly all.
+    ('sample("a http://" + "b".repeat(LENGTH / 8), LENGTH)', 650),
 ]
 CASES += [
     (f"split({text}, {packet}).size", limit)

@@ -64,6 +64,21 @@ for name, (text, packet_size, count) in SPLITS.items():
     print(f"{name}: {report.stdout.decode()}{report.stderr.decode()}")
     assert report.returncode == 0 and report.stdout.count(f": {count} parts".encode()) == 2
 
+# Each text, its packet size, and how many parts it has with words kept whole, and with full parts.
+LINKS = {
+    "one address in tiny packets": ("http://" + "a" * (CHARACTERS - 7), 1, CHARACTERS, CHARACTERS),
+    "addresses within an address": ("a " + repeated("https://"), 140, 7144, 7143),
+    "one address in huge packets": ("a http://" + repeated("я"), 600_000, 3, 2),
+    "addresses that each fill a packet": (repeated(" http://" + "a" * 92), 99, 20_000, 10_102),
+}
+
+for name, (text, packet_size, whole, full) in LINKS.items():
+    report = split(text, packet_size)
+    print(f"{name}: {report.stdout.decode()}{report.stderr.decode()}")
+    assert report.returncode == 0
+    assert f"whole_words: {whole} parts".encode() in report.stdout
+    assert f"full_parts: {full} parts".encode() in report.stdout
+
 refused = split(repeated("я") + "a" + repeated("\u0301"), 140)
 assert refused.returncode == 1
 assert b"character at byte 2000000 needs a packet of 1000003 bytes" in refused.stderr, refused.stderr
