@@ -4,7 +4,7 @@ pub module
 
 import ./codes { read_code, verbatim_tag }
 import ./meaning { can_be_completed, extend_prefix, meaning_is_bounded, meaning_of, word_of }
-import ./parts { is_refusal, is_split }
+import ./parts { is_refusal, is_split, keeps_addresses }
 import ./planner
 import ./splitter
 import ./windows { initial_state }
@@ -116,6 +116,7 @@ pub fn split(text: Str, packet_size: Int, cutting: Cutting = :whole_words) -> Li
   claim (fails InvalidPacketSize) == (packet_size < 1)
   claim if fails CharacterTooLong(refusal) { is_refusal(text, packet_size, refusal) }
   claim if succeeds { is_split(text, packet_size, result) }
+  claim if succeeds and cutting is :whole_words { keeps_addresses(text, packet_size, result) }
 
   check_packet_size(packet_size)
   splitter.split(text, packet_size, cutting)
@@ -135,6 +136,10 @@ pub fn split_utf8(bytes: [u8], packet_size: Int, cutting: Cutting = :whole_words
 
   claim if succeeds {
     bytes.utf8() is some(text) and is_split(text, packet_size, result)
+  }
+
+  claim if succeeds and cutting is :whole_words {
+    bytes.utf8() is some(text) and keeps_addresses(text, packet_size, result)
   }
 
   check_packet_size(packet_size)

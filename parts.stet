@@ -46,3 +46,49 @@ pub spec fn is_refusal(text: Str, packet_size: Int, refusal: CharacterTooLong) -
     refusal.offset == edges[i - 1] and refusal.size == encode(text[edges[i - 1]..edges[i]]).size
   }
 }
+
+pub spec fn keeps_addresses(text: Str, packet_size: Int, parts: [Part]) -> Bool {
+  every part in parts {
+    spares_addresses(text, edges_of(text), packet_size, part.end)
+  }
+}
+
+// Whether a cut is outside each web address whose own message fits a packet.
+pub spec fn spares_addresses(text: Str, edges: [Size], packet_size: Int, cut: Int) -> Bool {
+  every end in 0..edges.size {
+    every first in 0..end {
+      if is_address(text, edges, first, end) and edges[first] < cut < edges[end] {
+        is_too_long(text[edges[first]..edges[end]], packet_size)
+      }
+    }
+  }
+}
+
+// Only running out of memory could stop encode from returning.
+pub spec fn is_too_long(text: Str, packet_size: Int) -> Bool {
+  if encode(text) returns message { message.size > packet_size }
+}
+
+// Whether the visible characters from number `first` up to `end` are the whole of a web address.
+pub spec fn is_address(text: Str, edges: [Size], first: Int, end: Int) -> Bool {
+  0 <= first < end < edges.size
+    and has_scheme_at(text, edges, first)
+    and (every i in first..end { not has_separator_at(text, edges, i) })
+    and (end == edges.size - 1 or has_separator_at(text, edges, end))
+    and every earlier in 0..first {
+      if has_scheme_at(text, edges, earlier) {
+        any i in earlier + 1..=first { has_separator_at(text, edges, i) }
+      }
+    }
+}
+
+// Whether visible character number i ends with the "h" of "http://" or "https://".
+pub spec fn has_scheme_at(text: Str, edges: [Size], i: Int) -> Bool {
+  rest = text.bytes[edges[i + 1] - 1..]
+  rest.starts_with_no_case_ascii("http://") or rest.starts_with_no_case_ascii("https://")
+}
+
+pub spec fn has_separator_at(text: Str, edges: [Size], i: Int) -> Bool {
+  text[edges[i]..edges[i + 1]] is " " | "\t" | "\n" | "\r" | "\r\n" | "。" | "、" | "，" | "！"
+    | "？"
+}

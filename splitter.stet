@@ -4,11 +4,16 @@
 // So the only way to know that some text fits is to encode it. To keep those tries few, they start
 // from an estimate of where the part is full.
 
+part proofs/splitter
+
 import unicode
 import ./codes { read_code }
 import ./manyscript { CharacterTooLong, Cutting, Part, codes_of, encode, text_of, word_at }
 import ./meaning { meaning_of }
-import ./parts { are_edges, is_refusal, is_split }
+import ./parts {
+  are_edges, has_scheme_at, has_separator_at, is_address, is_refusal, is_split, is_too_long,
+  keeps_addresses, spares_addresses,
+}
 import ./windows { initial_state }
 
 // Visible character number i runs from `edges[i]` to `edges[i + 1]`. `in_address[i]` says whether a
@@ -26,6 +31,7 @@ pub fn split(text: Str, packet_size: Int, cutting: Cutting) -> List<Part> fails 
   claim never panics
   claim terminates
   claim if succeeds { is_split(text, packet_size, result) }
+  claim if succeeds and cutting is :whole_words { keeps_addresses(text, packet_size, result) }
   claim if fails refusal { is_refusal(text, packet_size, refusal) }
 
   edges = edges_of(text)
@@ -35,8 +41,18 @@ pub fn split(text: Str, packet_size: Int, cutting: Cutting) -> List<Part> fails 
   while first < splitter.count() {
     decreases splitter.count() - first
     invariant splitter.edges[first] == if parts.last() is some(last) { last.end } else { 0 }
+    invariant if cutting is :whole_words {
+      splitter.may_cut(first) and every part in parts {
+        spares_addresses(text, splitter.edges, packet_size, part.end)
+      }
+    }
 
     Piece { message, end } = take splitter.next_piece(first, cutting)
+    proof if cutting is :whole_words { splitter.cut_spares_addresses(end) }
+    prove if cutting is :whole_words {
+      spares_addresses(text, splitter.edges, packet_size, splitter.edges[end])
+    }
+
     parts.push(Part { message, start: splitter.edges[first], end: splitter.edges[end] })
     first = end
   }
@@ -61,12 +77,23 @@ pub fn edges_of(text: Str) -> List<Size> {
 
 // Returns whether each edge is inside a web address.
 fn mark_addresses(text: Str, edges: [Size]) -> List<Bool> {
+  proved require are_edges(text, edges)
+
+  claim never panics
+  claim terminates
+  claim are_marks(text, edges, result)
+
   var in_address = List.filled(edges.size, false)
 
   // Most texts have no address, and this is far quicker than the loop.
   if not text.contains("://") { return in_address }
 
   for i in 1..edges.size - 1 {
+    invariant in_address.size == edges.size
+    invariant every at in 0..edges.size {
+      in_address[at] == (at < i and mark_at(text, edges, in_address, at))
+    }
+
     // An address's "h" is the last byte of its visible character, since no "t" joins an "h". It
     // needn't be the first, since a sign such as U+0600 joins whatever letter follows it.
     if in_address[i - 1] or begins_address(text.bytes[edges[i] - 1..]) {
@@ -120,10 +147,14 @@ fn Splitter.piece(self, first: Size, end: Size) -> Piece? {
 
 fn Splitter.next_piece(self, first: Size, cutting: Cutting) -> Piece fails CharacterTooLong {
   require first < @count()
+  proved require if cutting is :whole_words {
+    are_marks(@text, @edges, @in_address) and @may_cut(first)
+  }
 
   claim never panics
   claim terminates
   claim if succeeds { @holds(first, result) }
+  claim if succeeds and cutting is :whole_words { @may_cut(result.end) }
   claim if fails CharacterTooLong { offset, size } {
     offset == @edges[first]
       and size == encode(@between(first, first + 1)).size
@@ -145,8 +176,19 @@ fn Splitter.next_piece(self, first: Size, cutting: Cutting) -> Piece fails Chara
 // Moves a cut that's inside a web address back to just before it, or to the nearest place before
 // that which fits. The cut only stays inside an address that's too long for a packet.
 fn Splitter.keep_address_whole(self, first: Size, take chosen: Piece) -> Piece {
+  proved require @in_address.size == @edges.size, not @in_address[@count()], first < @count()
+  proved require @holds(first, chosen), @fits(first, first + 1), @may_cut(first)
+
+  claim never panics
+  claim terminates
+  claim @holds(first, result) and @may_cut(result.end)
+  claim if not @in_address[chosen.end] { result == chosen }
+
   var piece = chosen
   while @in_address[piece.end] {
+    decreases piece.end
+    invariant @holds(first, piece)
+
     var start = piece.end
     while start > first and @in_address[start] { start -= 1 }
 
