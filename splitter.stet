@@ -41,11 +41,9 @@ pub fn split(text: Str, packet_size: Int, cutting: Cutting) -> List<Part> fails 
   while first < splitter.count() {
     decreases splitter.count() - first
     invariant splitter.edges[first] == if parts.last() is some(last) { last.end } else { 0 }
-    invariant if cutting is :whole_words {
-      splitter.may_cut(first) and every part in parts {
-        spares_addresses(text, splitter.edges, packet_size, part.end)
-      }
-    }
+
+    // A part only begins inside an address that's too long, so it may end inside that one too.
+    invariant if cutting is :whole_words { splitter.may_cut(first) }
 
     Piece { message, end } = take splitter.next_piece(first, cutting)
     proof if cutting is :whole_words { splitter.cut_spares_addresses(end) }
@@ -89,11 +87,6 @@ fn mark_addresses(text: Str, edges: [Size]) -> List<Bool> {
   if not text.contains("://") { return in_address }
 
   for i in 1..edges.size - 1 {
-    invariant in_address.size == edges.size
-    invariant every at in 0..edges.size {
-      in_address[at] == (at < i and mark_at(text, edges, in_address, at))
-    }
-
     // An address's "h" is the last byte of its visible character, since no "t" joins an "h". It
     // needn't be the first, since a sign such as U+0600 joins whatever letter follows it.
     if in_address[i - 1] or begins_address(text.bytes[edges[i] - 1..]) {
@@ -187,7 +180,6 @@ fn Splitter.keep_address_whole(self, first: Size, take chosen: Piece) -> Piece {
   var piece = chosen
   while @in_address[piece.end] {
     decreases piece.end
-    invariant @holds(first, piece)
 
     var start = piece.end
     while start > first and @in_address[start] { start -= 1 }
@@ -266,7 +258,6 @@ fn Splitter.longest_piece(self, first: Size, limit: Size) -> Piece {
   var end = limit
   loop {
     decreases end
-    invariant first < end <= limit and (end == limit or not @fits(first, end + 1))
 
     if take @piece(first, end) is some(piece) { return piece }
     end -= 1

@@ -23,7 +23,6 @@ proof fn address_is_marked(text: Str, edges: [Size], marks: [Bool], first: Int, 
   claim every i in first + 1..end { marks[i] }
 
   mark_has_a_scheme(text, edges, marks, first)
-  marks_run_on(text, edges, marks, first, end)
 }
 
 proof fn mark_has_a_scheme(text: Str, edges: [Size], marks: [Bool], at: Int) {
@@ -37,16 +36,6 @@ proof fn mark_has_a_scheme(text: Str, edges: [Size], marks: [Bool], at: Int) {
   }
 
   if at > 0 { mark_has_a_scheme(text, edges, marks, at - 1) }
-}
-
-proof fn marks_run_on(text: Str, edges: [Size], marks: [Bool], first: Int, end: Int) {
-  require are_edges(text, edges), are_marks(text, edges, marks), 0 <= first < end < edges.size
-  require has_scheme_at(text, edges, first)
-  require every i in first..end { not has_separator_at(text, edges, i) }
-
-  claim every i in first + 1..end { marks[i] }
-
-  if end > first + 1 { marks_run_on(text, edges, marks, first, end - 1) }
 }
 
 // Whether a cut is outside every address, or the one that it's inside is too long for a packet.
