@@ -63,8 +63,18 @@ the number in the packet size.
 Cuts only fall between visible characters (Unicode's extended grapheme clusters), so a letter keeps its
 marks, and an emoji sequence, a flag or CR LF stays whole. By default, a cut moves back to just after
 the part's last space, tab, line end or one of 。、，！？, if that gives up no more than a third of its
-visible characters and the shorter text still fits. To ignore words and use fewer packets, call
-`split(text, 140, :full_parts)`. The empty text has no parts.
+visible characters and the shorter text still fits. To ignore words and web addresses, and use fewer
+packets, call `split(text, 140, :full_parts)`. The empty text has no parts.
+
+**By default, a web address arrives in one part, if it fits a packet.** An address begins with `http://`
+or `https://`, in small or capital letters, even straight after a letter or a bracket. It runs up to the
+next space, tab, line end or one of 。、，！？, or to the end of the text. A cut that would fall inside one
+moves back to just before it, however short that leaves the part. So at 30 bytes,
+"Photos: https://pics.example/a7Kq2 enjoy" is "Photos: ", "https://pics.example/a7Kq2 " and "enjoy".
+
+**An address that's too long for a packet is still cut,** and the text isn't refused. It begins a part
+and runs on into the next ones, so the reader has to join them to open it. A link without `http://` or
+`https://`, such as www.pics.example, is cut like any other word.
 
 A refusal gives no parts. They're checked in this order:
 1. `InvalidPacketSize`: the packet size is below 1.
@@ -113,6 +123,7 @@ size as its argument and the text as its standard input.
 - Every part of a split fits its packet, isn't empty, and is the ordinary message for the text between
   its positions. Each decodes by itself, and in order they give exactly the text.
 - No cut falls inside a visible character.
+- With words kept whole, no cut falls inside a web address whose own message fits a packet.
 - No text, bytes or packet size can make `split` or `split_utf8` panic or hang.
 - Splitting refuses exactly the packet sizes below 1, and then exactly the bytes that aren't UTF-8, with
   the offset of the first fault. Any other refusal gives the offset of a visible character whose own
@@ -122,7 +133,8 @@ Where those proofs stop:
 - They assume that memory doesn't run out, and say that a call ends but not how soon.
 - They take a code's size and meaning from the decoder's own `read_code`. So the two ends are proved
   to agree with each other, and not with FORMAT.md.
-- They take visible characters from Stet's `unicode` package.
+- They take visible characters from Stet's `unicode` package. They count an address from the visible
+  character that ends with its "h". That its "h" always ends one is only tested.
 
 ## What's only tested
 - **That messages are compact.** One part is proved: when asked to move a window, or to leave the
@@ -135,11 +147,12 @@ Where those proofs stop:
   their price. The figures above were measured by hand.
 - **That the effort for each character is bounded.** test/effort.py counts the work and the memory for
   thirteen kinds of input, including the slowest that we know, at 1,000 and 32,000 characters. It holds
-  each to a fixed limit for a character. It does the same for splitting seven kinds of text, into small
+  each to a fixed limit for a character. It does the same for splitting ten kinds of text, into small
   packets and ones that grow with the text. test/large.py runs a million characters at a time.
-- **Which cuts are chosen:** that parts are full, that words are kept whole, and that the rest is one part
-  if it fits. Splits and refusals of generated texts are compared with a plain version of the rules,
-  which measures every possible cut.
+- **Which cuts are chosen:** that parts are full, that words are kept whole, that a cut moves no further
+  than it has to for a web address, that addresses move no other cut, and that the rest is one part if
+  it fits. Splits and refusals of generated texts are compared with a plain version of the rules, which
+  measures every possible cut.
 - **That the bytes are those of FORMAT.md.** The decoder's texts, and the case and offset of its
   failures, are compared with those of a plain one that follows that page, and with codes that were
   worked by hand. That covers every code of up to three bytes, and a sample of those of four.
