@@ -1,0 +1,49 @@
+# Reviews
+
+## 2027-01-07, at 336ae32
+One small bug, which costs bytes. I found no lost or changed text, no panic and no slow input.
+
+### What I tried
+All of it went through built callers, and one of them imported the package as README.md says.
+- 300,000 odd byte strings, through `decode` and `encode_utf8`. The texts, faults and offsets matched a
+  decoder written from FORMAT.md, and Python's UTF-8.
+- Translated software messages in 146 locales, up to 3,000 lines of each. They all came back.
+- 12,000 splits of texts with links, marks, flags and conjuncts, at 1 to 44 bytes. They all matched a
+  version of the rules written from NOTES.md.
+- Every character up to U+1FFFF, and the tags, in eight settings each. The cuts and refusals agreed with
+  the grapheme clusters of Python's `regex`.
+- 120,000 links among real text, at 70 to 160 bytes. Just one that would fit was cut, as in question 1.
+- The price of 150,000 texts of real words in one to six scripts, and of 60,000 with emoji or
+  punctuation between their words, each after other scripts.
+- The time to split 24 hostile texts of about 300,000 characters, at 4 to 250,000 bytes. The slowest
+  took under 6 s for both kinds of cutting together.
+
+### Bug: after a Korean word, letters with ❤️ between them cost two bytes each
+**Input.** `encode("안녕 " + "Я❤️".repeat(20))`, where each heart is U+2764 U+FE0F, as phones type it.
+
+**The right answer** is about 107 bytes. Rule 6 in NOTES.md promises about a byte for a letter, in any
+mixture. Its exception is for three or more scripts that take turns, and here one alphabet follows one
+Korean word. By themselves, "안녕 " takes 6 bytes and the rest takes 101.
+
+**The program** gives 126 bytes, and never recovers. With 1,000 letters it's 6,006, and not 5,007. Greek
+and Thai letters do the same, and so do ☺️, ✌️, ♥️ and ☀️. The price is right after "你好 ", or with 😂 or
+a bare U+2764 between the letters.
+
+It can cost a packet. Take "안녕 ", and then "СДНЁМРОЖДЕНИЯЛЮБИМАЯМАМА" with ❤️ after each letter. That
+takes 150 bytes, and `split` at 140 gives two parts. But the messages for those two pieces, joined, are
+127 bytes, and `decode` reads them as the same text.
+
+### For the owner to decide
+These follow the rules as they're written, but could hurt a user.
+1. **Should a second link be kept whole when no separator comes before it?** At 24 bytes,
+   "http://a.example/1,http://b.example/2" is "http://a.example/1,http:" and "//b.example/2", though each
+   link fits a packet. They count as one address, which is too long. The same happens when what's
+   between them looks like a space: U+3000, which Chinese and Japanese keyboards type, U+00A0, or a
+   space followed by an invisible U+200C or U+FE0F.
+2. **Should the caller be told when an address is cut?** At 20 bytes,
+   "Photos: https://pics.example/a7Kq2 enjoy" is "Photos: ", "https://pics.example" and "/a7Kq2 enjoy".
+   The second part looks like a whole link, but opens another page. NOTES.md asks about this too.
+3. **Should a link that begins "www." be kept whole?** It's cut like any word, as the ticket's case 8 asks.
+4. **Is the link trusted to keep messages whole, and parts in order?** A message that has lost its end
+   can decode to a shorter text with no failure, and nothing shows that a part is missing. README.md
+   warns of both.
