@@ -72,6 +72,10 @@ next space, tab, line end or one of 。、，！？, or to the end of the text. 
 moves back to just before it, however short that leaves the part. So at 30 bytes,
 "Photos: https://pics.example/a7Kq2 enjoy" is "Photos: ", "https://pics.example/a7Kq2 " and "enjoy".
 
+Nothing else ends an address: not an ASCII comma, another `http://`, a no-break or ideographic space, or
+a space that has a mark or joiner after it. So two links with only those between them count as one
+address, and the second can be cut even though it would fit a packet.
+
 **An address that's too long for a packet is still cut,** and the text isn't refused. It begins a part
 and runs on into the next ones, so the reader has to join them to open it. A link without `http://` or
 `https://`, such as www.pics.example, is cut like any other word.
@@ -116,25 +120,28 @@ size as its argument and the text as its standard input.
   dropped or moved. That needs nothing but the message, and holds whatever the search decides.
 - A message is at most one byte longer than its text's UTF-8.
 - `encode_utf8` refuses exactly the bytes that aren't UTF-8, with the offset of the first fault.
-- No bytes can make `decode` panic or hang, and it returns at most four bytes for each one.
-- When `decode` refuses a message, everything before the failure's offset is sound, and the code there
-  has the fault that the failure names. A sound message that has only lost its end is never refused
-  as `:not_a_character`.
+- No bytes can make `decode` panic or hang, and its text is at most four times the message's size.
+- When `decode` refuses a message, it gives the offset and the kind of the first fault. A good message
+  that has only lost its end is never refused as `:not_a_character`, but it may decode to a shorter
+  text with no refusal at all.
 - Every part of a split fits its packet, isn't empty, and is the ordinary message for the text between
   its positions. Each decodes by itself, and in order they give exactly the text.
 - No cut falls inside a visible character.
-- With words kept whole, no cut falls inside a web address whose own message fits a packet.
+- With words kept whole, no cut falls inside a web address whose own message fits a packet. The address
+  includes any text or link that runs on from it, as described above, and all of that has to fit.
 - No text, bytes or packet size can make `split` or `split_utf8` panic or hang.
 - Splitting refuses exactly the packet sizes below 1, and then exactly the bytes that aren't UTF-8, with
-  the offset of the first fault. Any other refusal gives the offset of a visible character whose own
-  message is longer than a packet, and that message's size. That it would begin a part is only tested.
+  the offset of the first fault.
+- Any other refusal to split gives the offset of a visible character whose own message is longer than a
+  packet, and that message's size. That the character would begin a part is only tested.
 
 Where those proofs stop:
 - They assume that memory doesn't run out, and say that a call ends but not how soon.
 - They take a code's size and meaning from the decoder's own `read_code`. So the two ends are proved
   to agree with each other, and not with FORMAT.md.
-- They take visible characters from Stet's `unicode` package. They count an address from the visible
-  character that ends with its "h". That its "h" always ends one is only tested.
+- They take visible characters from Stet's `unicode` package.
+- They only cover an address whose first "h" and "t" are in separate visible characters. That this is
+  true of every address is only tested.
 
 ## What's only tested
 - **That messages are compact.** One part is proved: when asked to move a window, or to leave the
