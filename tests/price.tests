@@ -131,3 +131,22 @@ test "a few words in other scripts don't make the rest of a message dearer" {
 
   expect added_size(before, part.repeat(40)) <= 40 * price + entry_fee
 }
+
+const heart = "❤\u{FE0F}"
+
+test "letters between hearts take a byte each, after text that's cheapest in wide codes" {
+  before = each("안녕 ", "⏰⌛ ", "ጤና ")
+  expect encode(before + "Я{heart}".repeat(20)).size <= 110
+  expect encode(before + "Я{heart}".repeat(1000)).size <= 5010
+}
+
+test "so do other letters, between other symbols" {
+  (before, part, limit) = each(
+    ("⌛→ ", "Ω‼\u{FE0F}", 111),
+    ("⏰▶\u{FE0F} ", "ก☺\u{FE0F}", 113),
+    ("안녕 ", "Я°•", 110),
+    ("Я⌛⏰", "Я{heart}", 111),
+  )
+
+  expect encode(before + part.repeat(20)).size <= limit
+}

@@ -16,6 +16,13 @@ test "a text that fits a packet is one part" {
   expect described(split(greeting, each(28, 140, Int.max_value()))) == [("{greeting}", 0, 46, 28)]
 }
 
+test "a greeting with a heart after each letter takes one packet" {
+  letters = "СДНЁМРОЖДЕНИЯЛЮБИМАЯМАМА".char_list()
+  parts = split("안녕 " + letters.map(letter => "{letter}❤\u{FE0F}").join(""), 140)
+  expect parts.size == 1 and parts[0].start == 0 and parts[0].end == 199
+  expect parts[0].message.size <= 130
+}
+
 test "a full part has no room for the next visible character" {
   expect described(split(greeting, 18, :full_parts))
     == [("Мамо, я вже в пор", 0, 29, 18), ("ту. Цілую!", 29, 46, 11)]
