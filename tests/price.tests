@@ -3,6 +3,8 @@
 
 import manyscript { encode }
 import random
+import unicode
+import ./model
 
 // `price` is the number of bytes for each character.
 table Script | first: Int | last: Int | price: Int {
@@ -90,6 +92,69 @@ fn check_words_after_mixture(seed: Int) {
   expect added_size(before, words) <= price
 }
 
+// Emoji as phones type them, and other common signs. Some have a fixed window and some don't.
+const common_symbols: List<Text> = """
+  ❤\u{FE0F} ☺\u{FE0F} ‼\u{FE0F} ✌\u{FE0F} ☀\u{FE0F} ™\u{FE0F} ▶\u{FE0F} ℹ\u{FE0F} ㊗\u{FE0F} 🅰\u{FE0F}
+  ❤\u{FE0F}\u{200D}🔥 👨\u{200D}👩\u{200D}👧 1\u{FE0F}\u{20E3} 👍🏽 🇵🇭 😂 😍 🎂 🥰 🆗 ⏰ ⌛ ⭐ ✨
+  ° • · « … — € № ★ ♪ → ∞ ● ① 、 。 〜 ！ ･ﾟ ꒰ ฿ - \u{200C}
+  """.words()
+  .map(word => "{word}")
+
+// The first and last code point of each range of Unicode's symbols and punctuation.
+const symbol_ranges: List<Int> = ["S", "P"].flat_map(name => {
+  unicode.category_ranges(name) else panic("those are categories")
+})
+
+fn any_symbol(edit rng: random.Rng) -> Text {
+  if rng.below(4) > 0 { return common_symbols[rng.below(common_symbols.size)] }
+  at = 2 * rng.below(symbol_ranges.size / 2)
+  point = symbol_ranges[at] + rng.below(symbol_ranges[at + 1] - symbol_ranges[at] + 1)
+  Text.from_chars([Char.of(u32(point)) else panic("no symbol is a surrogate")])
+}
+
+fn any_symbols(edit rng: random.Rng, count: Int) -> Text {
+  List.filled_by(count, _ => any_symbol(edit rng)).join("")
+}
+
+// The size of the code in FORMAT.md that gives a symbol in any state, and leaves that state alone.
+fn symbol_price(symbol: Char) -> Int {
+  point = Int(symbol)
+  if model.is_direct(point) { return 1 }
+  if model.fixed_windows.any(start => start <= point < start + 128) { return 2 }
+  if point <= 0xFFFF { 3 } else { 4 }
+}
+
+// A script's range also has marks, signs and gaps.
+fn Script.draw_letter(self, edit rng: random.Rng) -> Text {
+  loop {
+    drawn = @draw(edit rng, 1)
+    if drawn.chars.all(unicode.is_letter) { return drawn }
+  }
+}
+
+// The same symbols follow each word, since a search is likeliest to stay wrong where a text
+// repeats. There may be more of them than it looks ahead.
+fn check_letters_between_symbols(seed: Int) {
+  var rng = random.new(seed)
+  before = any_mixture(edit rng) + any_symbols(edit rng, rng.below(4))
+  alphabets = Script.all.filter(script => script.price == 1)
+  script = alphabets[rng.below(alphabets.size)]
+  letters = List.filled_by([1, 60][rng.below(2)], _ => script.draw_letter(edit rng))
+  longest = [1, 1, 3][rng.below(3)]
+  gap = any_symbols(edit rng, 1 + rng.below([2, 3, 8, 40][rng.below(4)]))
+  gap_price = gap.char_list().sum(symbol_price)
+
+  var words = "", price = entry_fee
+  for _ in 0..30 {
+    length = 1 + rng.below(longest)
+    for _ in 0..length { words += letters[rng.below(letters.size)] }
+    words += gap
+    price += length + gap_price
+  }
+
+  expect added_size(before, words) <= price
+}
+
 test "a run of one script has its price, whatever came before it" (seed: u32) {
   check_run_after_mixture(seed)
 }
@@ -105,6 +170,14 @@ test "words in one or two scripts have their price, whatever came before them" (
 
 test "they have that price after each of 5,000 mixtures" {
   for seed in 0..5000 { check_words_after_mixture(seed) }
+}
+
+test "a letter takes a byte, whatever symbols are around it and whatever came before" (seed: u32) {
+  check_letters_between_symbols(seed)
+}
+
+test "it takes a byte in each of 5,000 texts with symbols between their letters" {
+  for seed in 0..5000 { check_letters_between_symbols(seed) }
 }
 
 test "paths that tie don't shut out a move" {
