@@ -6,6 +6,7 @@
 
 part proofs/planner
 
+import ./alphabet { is_of_large_script }
 import ./codes { Action, is_direct, write_code }
 import ./outlook { Outlook }
 import ./windows { State, initial_state, slot_count, window_size }
@@ -94,7 +95,7 @@ fn Beam.count_settled(self, chars: [Char]) -> Size {
   if @paths[0].state.mode is :wide(range) {
     if paths.any(path => path.state.mode != :wide(range)) { return 0 }
     for i, char in chars {
-      if not range.holds(Int(char)) or has_close_neighbor(char, chars[i + 1..]) { return i }
+      if not range.holds(Int(char)) or not can_stay_wide(char, chars[i + 1..]) { return i }
     }
 
     return chars.size
@@ -110,10 +111,14 @@ fn Beam.count_settled(self, chars: [Char]) -> Size {
   chars.find_where(char => not (low <= Int(char) < high)) else chars.size
 }
 
-// Whether a window could hold both a character and one of the next two. If not, leaving a wide mode
-// can wait, since a wide code is no longer than a switch.
-fn has_close_neighbor(char: Char, later: [Char]) -> Bool {
-  later.first_items(2).any(other => (Int(other) - Int(char)).abs() < window_size)
+// Whether leaving a wide mode can wait, since a wide code is no longer than a switch. It can if no
+// window could hold both this character and one of the next two, and one of the three is of a large
+// script. A symbol may cost no more outside the mode, so a window can pay across any number of
+// them.
+fn can_stay_wide(char: Char, later: [Char]) -> Bool {
+  next = later.first_items(2)
+  (is_of_large_script(char) or next.any(is_of_large_script))
+    and not next.any(other => (Int(other) - Int(char)).abs() < window_size)
 }
 
 fn Beam.after(self, char: Char, outlook: Outlook) -> Beam {
