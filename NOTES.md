@@ -24,6 +24,7 @@ no further. On some texts that would break another rule, so we've decided these:
 5. No bytes that arrive can crash or hang the program that reads them.
 6. In any mixture of writing systems, I pay about a byte for a letter of most alphabets, and two for
    a character of a large script. Finding that coding takes a bounded effort for each character.
+   - That holds whatever symbols are between the letters, and whatever came before them.
    - Large scripts above U+FFFF may take four bytes.
    - Three or more scripts that take turns every letter or two may cost more than the usual price.
 7. Every part of a split text fits its packet, and reads by itself, whichever others are lost.
@@ -36,6 +37,9 @@ no further. On some texts that would break another rule, so we've decided these:
 ## Other rules
 - A text's ordinary encoding is UTF-8.
 - The format is our own, and stays as it is.
+- A symbol between letters takes up to two bytes if one of FORMAT.md's fixed windows has it, and
+  otherwise up to three, or four above U+FFFF. The price of rule 6 is for letters and symbols together,
+  so a letter may take two bytes where that saves as much on the symbols.
 - The link keeps a message whole, so an ordinary message has no length or checksum.
 - Any valid UTF-8 is text, including U+0000, noncharacters and code points that aren't assigned yet.
   A byte order mark is kept like any other character.

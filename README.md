@@ -104,6 +104,9 @@ characters, each coded by itself. SCSU is Unicode's scheme of the same kind, as 
 An alphabet that doesn't fit one window costs more. A character outside ASCII averages 1.2 bytes in
 Persian, 1.3 in Urdu, 1.5 in Vietnamese and 1.7 in Amharic.
 
+Symbols between letters don't raise the letters' price. Common ones take two bytes for each code point,
+so ❤️, which has two, takes four. Others, such as → and ⌛, take up to three, or four above U+FFFF.
+
 On one core, such a line usually takes 1 to 2 µs to encode (8 for Japanese), and under 0.5 µs to
 decode. Time and memory grow in line with the text. The slowest input that we found takes 1.7 µs a
 character. To measure your own messages, build bench/main.stet in the same way as the demo, and give
@@ -151,9 +154,11 @@ Where those proofs stop:
   generated mixtures, a run in any of 22 scripts has to cost one byte a letter, or two for a large
   script, and at most 8 more in all. So do words in one or two of those scripts, with a byte for each
   change of script and at most 8 more for each script. No test draws words in three or more to check
-  their price. The figures above were measured by hand.
+  their price. Letters of any of 18 alphabets, with up to 40 symbols between them, have to cost a byte
+  each and at most 8 more in all, with the symbols at the prices above. The other figures above were
+  measured by hand.
 - **That the effort for each character is bounded.** test/effort.py counts the work and the memory for
-  thirteen kinds of input, including the slowest that we know, at 1,000 and 32,000 characters. It holds
+  fifteen kinds of input, including the slowest that we know, at 1,000 and 32,000 characters. It holds
   each to a fixed limit for a character. It does the same for splitting ten kinds of text, into small
   packets and ones that grow with the text. test/large.py runs a million characters at a time.
 - **Which cuts are chosen:** that parts are full, that words are kept whole, that a cut moves no further

@@ -67,6 +67,10 @@ pub spec fn is_shortest(state: State, code: Code, char: Char) -> Bool {
   }
 }
 
+pub fn move_size(position: Position) -> CodeSize {
+  if position < near_positions { 3 } else { 4 }
+}
+
 pub inline fn write_code(state: State, char: Char, action: Action) -> Code {
   require action.reaches(state, Int(char))
 

@@ -2,11 +2,12 @@
 //
 // A path is one way to code the text so far. At each character, every path tries the actions that
 // reach it, and only the cheapest few results go on. So the work for a character is bounded, and
-// the plan is good but not always the best.
+// the plan is good but not always the best. But one path that goes on is always as good as coding
+// the letters of the current alphabet in a byte each, and leaving the state alone for symbols.
 
 part proofs/planner
 
-import ./alphabet { is_of_large_script }
+import ./alphabet { Alphabet, alphabet_after, is_of_large_script }
 import ./codes { Action, is_direct, write_code }
 import ./outlook { Outlook }
 import ./windows { State, initial_state, slot_count, window_size }
@@ -14,7 +15,8 @@ import ./writer { Turn, fits, indexed_chars, state_after }
 
 const beam_width = 8
 
-// A path is dropped once it's more than this many bytes behind the cheapest.
+// A path is dropped once it's more than this many bytes behind the cheapest. By then the cheapest
+// could move a window to the other's alphabet, and be no worse off.
 const slack = 2
 
 // A full beam is thinned out at most once in this many characters, since that takes longer than
@@ -53,6 +55,7 @@ pub fn plan(text: Str) -> List<Turn> {
 
   var turns = List<Turn>(), trail = List<Step>(), beam = Beam.at(initial_state)
   var index = beam.count_settled(chars), next_thinning = 0
+  var in_use: Alphabet? = none
   spec var origin = Origin { chars, state: initial_state }
   while index < chars.size {
     // The short trail is why a u16 can name a step, and commit needs a path to follow.
@@ -61,12 +64,17 @@ pub fn plan(text: Str) -> List<Turn> {
     invariant origin.explains(trail) and beam.is_recorded_in(trail, origin)
     invariant beam.costs_at_most(4 * index)
 
+    char = chars[index]
     later = chars[index + 1..]
-    beam = beam.after(chars[index], Outlook(chars[index], later))
+    before = beam
+    beam = before.after(char, Outlook(char, later))
     if beam.size == beam_width and index >= next_thinning {
       beam.thin_out(later.first_items(thinning_horizon))
       next_thinning = index + thinning_interval
     }
+
+    in_use = alphabet_after(in_use, char)
+    if in_use is some(letters) { beam.keep_plain_path(before, char, letters) }
 
     beam.record(index, edit trail, proof_only(origin))
     if trail.size >= trail_limit {
@@ -277,6 +285,34 @@ fn Path.can_stand_in_for(self, other: Path, is_needed: [Bool; slot_count]) -> Bo
 
   true
 }
+
+// Adds the plain way to code a character, from the path that was best placed for the alphabet,
+// unless some path is now as well placed. Between two letters, moves for the symbols can crowd that
+// one out, and the outlook offers no move for a letter if the next is too far off.
+fn Beam.keep_plain_path(edit self, before: Beam, char: Char, letters: Alphabet) {
+  proved require @size > 0, before.size > 0
+  proved require before.costs_at_most(1 << 55), @costs_at_most(1 << 55)
+
+  claim never panics
+  claim @size > 0
+  claim every path in @live() {
+    (old self).live().has(path) or any parent in before.live() { path.follows(parent, char) }
+  }
+
+  // The cheapest path can't be beaten if it has no fee to pay.
+  if letters.is_mode_of(@paths[0].state) { return }
+
+  parent = before.paths[..before.size].min_by(path => path.cost_to_enter(letters))
+    else panic("a beam always has a path")
+  plain = parent.then(char, letters.action_for(parent.state, char))
+  cost = plain.cost_to_enter(letters)
+  if @paths[..@size].any(path => path.cost_to_enter(letters) <= cost) { return }
+
+  if @size == beam_width { @size -= 1 }
+  @insert(plain)
+}
+
+inline fn Path.cost_to_enter(self, letters: Alphabet) -> Int { @cost + letters.entry_fee(@state) }
 
 // Adds to the trail the turns that the paths took for this character.
 fn Beam.record(edit self, index: Size, edit trail: List<Step>, origin: ProofOnly<Origin>) {

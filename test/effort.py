@@ -28,6 +28,8 @@ CASES = [
     ('encode(sample("我很好", LENGTH)).size', 2300),
     ("encode(sample(spread(0x4E00, 0x5200), LENGTH)).size", 490),
     ('encode(sample("明日はホテルです", LENGTH)).size', 3500),
+    (r'encode(sample("Я❤\u{FE0F}", LENGTH)).size', 2000),
+    ('encode(sample("𞤕─🅰㊗", LENGTH)).size', 2700),
     (r'encode(sample("\u{1}\u{2}", LENGTH)).size', 120),
     ('encode_utf8(sample("привет", LENGTH)).size', 140),
     ('encode_utf8(concat([sample("привет", LENGTH), [0xFF]])) catch _ { [] }', 15),

@@ -24,6 +24,7 @@ def drawn(first, last):
 TEXTS = {
     "words in two alphabets": (repeated("привет नमस्ते "), 1.15),
     "one alphabet": (drawn(0x0E01, 0x0E5B), 1.001),
+    "letters between hearts": ("안녕 " + repeated("Я❤\ufe0f"), 1.668),
     "one large script": (drawn(0x4E00, 0x9FFF), 2.001),
     "Ethiopic, which keeps the beam full": (drawn(0x1200, 0x137C), 2.001),
     "control characters, which go verbatim": (repeated("\x01\x02"), 1.001),

@@ -223,3 +223,12 @@ test "so do other letters, between other symbols" {
 
   expect encode(before + part.repeat(20)).size <= limit
 }
+
+test "moves for the symbols don't crowd out the one for the letters" {
+  expect added_size("", "𞤕─🅰\u{FE0F}㊗".repeat(40)) <= 40 * 13 + entry_fee
+}
+
+test "nor do moves for symbols that Unicode counts as letters" {
+  (part, price) = each(("𞤕→㊗º", 9), ("ꧏﾟℹ\u{FE0F}º", 10))
+  expect added_size("안녕 ", part.repeat(40)) <= 40 * price + entry_fee
+}
