@@ -129,6 +129,37 @@ test "an address runs on past a separator that has a mark" {
   expect texts(split("See http://a \u{301}bcdef", 18)) == ["See ", "http://a \u{301}bcdef"]
 }
 
+const first_link = "http://a.example/1"
+const second_link = "http://b.example/2"
+
+test "any kind of space ends an address, so the link after it stays whole" {
+  (space, end, size) = each(("\u{3000}", 21, 20), ("\u{A0}", 20, 19), (" \u{200C}", 22, 21))
+  expect described(split(first_link + space + second_link, 24))
+    == [(first_link + space, 0, end, size), ("{second_link}", end, end + 18, 18)]
+
+  expect described(split("{first_link}\u{3000}{second_link}", 24, :full_parts))
+    == [("{first_link}\u{3000}http", 0, 25, 24), ("://b.example/2", 25, 39, 14)]
+}
+
+test "the space isn't part of the address, and nor is the text after it" {
+  expect described(split("Go {first_link}\u{A0}see", 21))
+    == [("Go {first_link}", 0, 21, 21), ("\u{A0}see", 21, 26, 4)]
+  expect described(split("See {first_link}\u{3000}照片在这里请看一下", 31))
+    == [("See {first_link}\u{3000}照片在", 0, 34, 31), ("这里请看一下", 34, 52, 13)]
+}
+
+test "a cut doesn't move back to a no-break space to keep a word whole" {
+  expect described(split("Hello there\u{A0}friend", 15))
+    == [("Hello there\u{A0}fri", 0, 16, 15), ("end", 16, 19, 3)]
+}
+
+test "an ASCII comma doesn't end an address, but an ideographic one does" {
+  expect described(split("{first_link},{second_link}", 24))
+    == [("{first_link},http:", 0, 24, 24), ("//b.example/2", 24, 37, 13)]
+  expect described(split("See https://ja.example/wiki/春、夏 ok", 33))
+    == [("See https://ja.example/wiki/春、", 0, 34, 33), ("夏 ok", 34, 40, 6)]
+}
+
 test "an address that's too long for a packet begins a part, and is then cut like other text" {
   expect texts(split(photos, 20)) == ["Photos: ", "https://pics.example", "/a7Kq2 enjoy"]
   expect texts(split("a http://b", 1)).join("|") == "a| |h|t|t|p|:|/|/|b"
