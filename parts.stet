@@ -73,11 +73,11 @@ pub spec fn is_too_long(text: Str, packet_size: Int) -> Bool {
 pub spec fn is_address(text: Str, edges: [Size], first: Int, end: Int) -> Bool {
   0 <= first < end < edges.size
     and has_scheme_at(text, edges, first)
-    and (every i in first..end { not has_separator_at(text, edges, i) })
-    and (end == edges.size - 1 or has_separator_at(text, edges, end))
+    and (every i in first..end { not ends_address_at(text, edges, i) })
+    and (end == edges.size - 1 or ends_address_at(text, edges, end))
     and every earlier in 0..first {
       if has_scheme_at(text, edges, earlier) {
-        any i in earlier + 1..=first { has_separator_at(text, edges, i) }
+        any i in earlier + 1..=first { ends_address_at(text, edges, i) }
       }
     }
 }
@@ -88,7 +88,9 @@ pub spec fn has_scheme_at(text: Str, edges: [Size], i: Int) -> Bool {
   rest.starts_with_no_case_ascii("http://") or rest.starts_with_no_case_ascii("https://")
 }
 
-pub spec fn has_separator_at(text: Str, edges: [Size], i: Int) -> Bool {
-  text[edges[i]..edges[i + 1]] is " " | "\t" | "\n" | "\r" | "\r\n" | "。" | "、" | "，" | "！"
-    | "？"
+// Whether visible character number i is a separator, or has white space in it.
+pub spec fn ends_address_at(text: Str, edges: [Size], i: Int) -> Bool {
+  visible = text[edges[i]..edges[i + 1]]
+  visible is " " | "\t" | "\n" | "\r" | "\r\n" | "。" | "、" | "，" | "！" | "？"
+    or visible.chars.remaining().any(char => char.is_space())
 }

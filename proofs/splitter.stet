@@ -12,7 +12,7 @@ spec fn are_marks(text: Str, edges: [Size], marks: [Bool]) -> Bool {
 spec fn mark_at(text: Str, edges: [Size], marks: [Bool], i: Int) -> Bool {
   0 < i < edges.size - 1
     and (marks[i - 1] or has_scheme_at(text, edges, i - 1))
-    and not has_separator_at(text, edges, i)
+    and not ends_address_at(text, edges, i)
 }
 
 // An address is a whole run of marks.
@@ -31,7 +31,7 @@ proof fn mark_has_a_scheme(text: Str, edges: [Size], marks: [Bool], at: Int) {
   claim if marks[at] {
     any first in 0..at {
       has_scheme_at(text, edges, first)
-        and every i in first + 1..=at { not has_separator_at(text, edges, i) }
+        and every i in first + 1..=at { not ends_address_at(text, edges, i) }
     }
   }
 

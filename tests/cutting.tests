@@ -7,13 +7,19 @@ import unicode
 
 const separators: List<Text> = [" ", "\t", "\n", "\r", "\r\n", "。", "、", "，", "！", "？"]
 
+// Every character that has Unicode's White_Space property.
+const white_space: List<Char> = (
+  "\t\n\u{B}\u{C}\r \u{85}\u{A0}\u{1680}\u{2000}\u{2001}\u{2002}\u{2003}\u{2004}\u{2005}\u{2006}"
+    + "\u{2007}\u{2008}\u{2009}\u{200A}\u{2028}\u{2029}\u{202F}\u{205F}\u{3000}"
+).char_list()
+
 // The bytes of a web address, and of all of the visible character that it begins in.
 data Address { start: Int, end: Int }
 
 fn addresses_in(text: Str) -> List<Address> {
   var addresses = List<Address>(), offset = 0, start: Int? = none
   for character in unicode.graphemes(text) {
-    if separators.has("{character}") {
+    if separators.has("{character}") or character.chars.any(char => white_space.has(char)) {
       if start.take() is some(begun) { addresses.push(Address { start: begun, end: offset }) }
     }
 
@@ -181,6 +187,10 @@ const scraps: List<Text> = [
   "\r\n",
   "。",
   "\u{3000}",
+  "\u{A0}",
+  "\u{B}",
+  "\u{200B}",
+  "\u{200C}",
 ]
 
 fn check_links(seed: Int) {
@@ -194,6 +204,17 @@ test "any text with web addresses is split as the rules say" (seed: u32) { check
 
 test "so is each of 2,000 texts with web addresses" {
   for seed in 0..2000 { check_links(seed) }
+}
+
+// This knows where the links are because it wrote them, and not from the rules above.
+test "a link that fits a packet arrives in one part, whichever kind of space is around it" {
+  space = each("", "\u{600}") + "{each(white_space)}" + each("", "\u{200C}", "\u{301}")
+  links = ["http://a.example/1", "https://b.example/море", "http://c.example/照片"]
+  text = "见{space}{links.join(space)}{space}见见"
+  for packet_size in 23..60 {
+    received = split(text, packet_size).map(part => decode(part.message))
+    for link in links { expect received.any(words => words.contains(link)) }
+  }
 }
 
 // Each of these takes a byte less once the letter that's named is added.
