@@ -31,7 +31,8 @@ no further. On some texts that would break another rule, so we've decided these:
 8. The parts, read in order, give exactly my text, and no cut falls inside a visible character.
 9. No text or packet size can crash or hang the program that splits it. The effort for each character
    is bounded, whatever those are.
-10. With words kept whole, my web address arrives in one part, if its own message fits a packet.
+10. With words kept whole, my web address arrives in one part, if its own message fits a packet,
+    whichever kinds of space are around it.
 11. The rule for web addresses moves no cut in a text that has none, or that's split into full parts.
 
 ## Other rules
@@ -55,8 +56,10 @@ no further. On some texts that would break another rule, so we've decided these:
 - With words kept whole, a cut that then falls inside a web address moves back to just before it,
   however much that gives up. A cut just before or just after an address isn't inside it.
 - A web address begins with "http://" or "https://", in any mixture of small and capital ASCII letters,
-  even straight after a letter or a bracket. It runs up to the next separator, or to the end of the text.
-  Another "http://" or "https://" within it belongs to the same address.
+  even straight after a letter or a bracket. It runs up to the next separator or the next visible
+  character that has white space in it, which isn't part of it, or else to the end of the text. White
+  space is any character with Unicode's White_Space property. Another "http://" or "https://" within an
+  address belongs to it.
 - Once in a while, a message gets shorter as its text grows. Then:
   - If moving a cut back to a separator makes the message too long, the part stays full, unless that
     cuts a web address.

@@ -62,19 +62,20 @@ the number in the packet size.
 
 Cuts only fall between visible characters (Unicode's extended grapheme clusters), so a letter keeps its
 marks, and an emoji sequence, a flag or CR LF stays whole. By default, a cut moves back to just after
-the part's last space, tab, line end or one of 。、，！？, if that gives up no more than a third of its
+the part's last ASCII space, tab, line end or one of 。、，！？, if that gives up no more than a third of its
 visible characters and the shorter text still fits. To ignore words and web addresses, and use fewer
 packets, call `split(text, 140, :full_parts)`. The empty text has no parts.
 
 **By default, a web address arrives in one part, if it fits a packet.** An address begins with `http://`
 or `https://`, in small or capital letters, even straight after a letter or a bracket. It runs up to the
-next space, tab, line end or one of 。、，！？, or to the end of the text. A cut that would fall inside one
-moves back to just before it, however short that leaves the part. So at 30 bytes,
+next white space or one of 。、，！？, or to the end of the text. Any of Unicode's white space will do, such
+as a no-break or ideographic space, even with a mark or joiner after it. A cut that would fall inside an
+address moves back to just before it, however short that leaves the part. So at 30 bytes,
 "Photos: https://pics.example/a7Kq2 enjoy" is "Photos: ", "https://pics.example/a7Kq2 " and "enjoy".
 
-Nothing else ends an address: not an ASCII comma, another `http://`, a no-break or ideographic space, or
-a space that has a mark or joiner after it. So two links with only those between them count as one
-address, and the second can be cut even though it would fit a packet.
+Nothing else ends an address: not an ASCII comma, another `http://`, or one of 。、，！？ that has a mark or
+joiner after it. So two links with only those between them count as one address, and the second can be
+cut even though it would fit a packet.
 
 **An address that's too long for a packet is still cut,** and the text isn't refused. It begins a part
 and runs on into the next ones, so the reader has to join them to open it. A link without `http://` or
@@ -142,7 +143,7 @@ Where those proofs stop:
 - They assume that memory doesn't run out, and say that a call ends but not how soon.
 - They take a code's size and meaning from the decoder's own `read_code`. So the two ends are proved
   to agree with each other, and not with FORMAT.md.
-- They take visible characters from Stet's `unicode` package.
+- They take visible characters and white space from Stet's libraries.
 - They only cover an address whose first "h" and "t" are in separate visible characters. That this is
   true of every address is only tested.
 

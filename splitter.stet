@@ -90,7 +90,7 @@ fn mark_addresses(text: Str, edges: [Size]) -> List<Bool> {
     // An address's "h" is the last byte of its visible character, since no "t" joins an "h". It
     // needn't be the first, since a sign such as U+0600 joins whatever letter follows it.
     if in_address[i - 1] or begins_address(text.bytes[edges[i] - 1..]) {
-      in_address[i] = not is_separator(text[edges[i]..edges[i + 1]])
+      in_address[i] = not ends_address(text[edges[i]..edges[i + 1]])
     }
   }
 
@@ -99,6 +99,10 @@ fn mark_addresses(text: Str, edges: [Size]) -> List<Bool> {
 
 fn begins_address(bytes: [u8]) -> Bool {
   bytes.starts_with_no_case_ascii("http://") or bytes.starts_with_no_case_ascii("https://")
+}
+
+fn ends_address(visible: Str) -> Bool {
+  is_separator(visible) or visible.chars.any(char => char.is_space())
 }
 
 fn Splitter.count(self) -> Size { @edges.size - 1 }

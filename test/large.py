@@ -71,6 +71,9 @@ LINKS = {
     "addresses within an address": ("a " + repeated("https://"), 140, 7144, 7143),
     "one address in huge packets": ("a http://" + repeated("я"), 600_000, 3, 2),
     "addresses that each fill a packet": (repeated(" http://" + "a" * 92), 99, 20_000, 10_102),
+    "addresses between ideographic spaces": (
+        repeated("http://" + "a" * 72 + "\u3000"), 140, 12_500, 7_237
+    ),
 }
 
 for name, (text, packet_size, whole, full) in LINKS.items():

@@ -125,8 +125,9 @@ test "nothing else is an address" {
   expect split(text, 20) == split(text, 20, :full_parts)
 }
 
-test "an address runs on past a separator that has a mark" {
-  expect texts(split("See http://a \u{301}bcdef", 18)) == ["See ", "http://a \u{301}bcdef"]
+test "an address runs on past a separator that has a mark, unless it's a space" {
+  expect texts(split("See http://a。\u{301}bcdef", 18)) == ["See ", "http://a。\u{301}bcdef"]
+  expect texts(split("See http://a \u{301}bcdef", 18)) == ["See http://a \u{301}bcd", "ef"]
 }
 
 const first_link = "http://a.example/1"
