@@ -29,15 +29,24 @@ fn main() {
 | `split(text: Str, packet_size: Int, cutting = :whole_words)` | A `List<Part>`, in order | `InvalidPacketSize { size }` or `CharacterTooLong { offset, size }` |
 | `split_utf8(bytes: [u8], packet_size: Int, cutting = :whole_words)` | The same, for bytes that haven't been checked | Those, or `InvalidText { offset }` |
 
-A message has no length or checksum, so send it over a link that keeps it whole. One that's damaged
-may decode to other text.
+**The link has to deliver exactly a message's bytes,** no more and no fewer. A message has no length or
+checksum, so one that's been changed may decode to other text, with no failure.
+
+**Remove any padding before you decode.** With two zero bytes after it, "Hello!" gains a no-break space.
+A message can end with a zero byte of its own, so don't just strip zeros. If your link pads its packets,
+send the message's length too, and leave room for it in the packet size.
 
 demo/main.stet shows messages in several languages. Build it with
 `stet build demo/main.stet -o tmp/demo`, and run `tmp/demo`.
 
 ## Splitting a long text
-If your link carries packets of a fixed size, such as 140 bytes for SMS, split the text to fit them.
-Don't cut a message, since its later pieces would be unreadable.
+If your link carries packets of a limited size, such as 140 bytes for SMS, split the text to fit them.
+Don't cut a message, since its later pieces would be unreadable. A part is often shorter than a packet,
+and any padding has to be removed from it, as above.
+
+**Decode each part by itself, and only then join the texts.** Don't join the parts' bytes, or send them in
+a way that does, as a phone joins a long SMS. At 8 bytes, "Цілую! Mañana" has two parts, and if their
+messages are joined they decode to "Цілую! Maёana", with no failure.
 
 ```stet
 import crew/manyscript
@@ -77,9 +86,13 @@ Nothing else ends an address: not an ASCII comma, another `http://`, or one of �
 joiner after it. So two links with only those between them count as one address, and the second can be
 cut even though it would fit a packet.
 
-**An address that's too long for a packet is still cut,** and the text isn't refused. It begins a part
-and runs on into the next ones, so the reader has to join them to open it. A link without `http://` or
-`https://`, such as www.pics.example, is cut like any other word.
+**A link that has one of 。、，！？ in it can be cut there,** even if it fits a packet, since those end an
+address. At 33 bytes, "See https://ja.example/wiki/春、夏 ok" is "See https://ja.example/wiki/春、" and
+"夏 ok". What follows the sign is ordinary text, so a cut can fall in that too.
+
+**An address that's too long for a packet is still cut.** The text isn't refused, and you aren't told. The
+address begins a part and runs on into the next ones, so the reader has to join their texts to open it. A
+link without `http://` or `https://`, such as www.pics.example, is cut like any other word.
 
 A refusal gives no parts. They're checked in this order:
 1. `InvalidPacketSize`: the packet size is below 1.

@@ -91,6 +91,7 @@ pub fn encode_utf8(bytes: [u8]) -> List<u8> fails InvalidText {
 }
 
 // Returns the text of a message. There's no checksum, so only impossible codes are noticed.
+// Pass exactly one message's bytes, since padding or a second message can silently give wrong text.
 pub fn decode(message: [u8]) -> Text fails Damaged {
   claim never panics
   claim terminates
@@ -107,8 +108,8 @@ pub fn decode(message: [u8]) -> Text fails Damaged {
   }
 }
 
-// Cuts a text between visible characters, into parts whose messages each fit a packet. Any of them
-// can be decoded by itself, and none says where it comes in the order.
+// Cuts a text between visible characters, into parts whose messages each fit a packet. Each has to
+// be decoded by itself before the texts are joined, and none says where it comes in the order.
 pub fn split(text: Str, packet_size: Int, cutting: Cutting = :whole_words) -> List<Part>
     fails InvalidPacketSize | CharacterTooLong {
   claim never panics

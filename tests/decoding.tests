@@ -1,4 +1,4 @@
-import manyscript { decode, encode }
+import manyscript { decode, encode, split }
 import random
 import ./model { Verdict, plain_decode }
 
@@ -75,3 +75,24 @@ test "they agree on verbatim messages that end in any four bytes from the edges 
     expect decoded(message) == plain_decode(message)
   }
 }
+
+test "a message that an earlier planner wrote still reads the same" {
+  sent: List<u8> = [
+    0x06, 0x48, 0xC5, 0x85, 0x55, ' ', 0xD8, 0x2F, 0xFB, 0x64, 0xD2, 0x0F, 0xD8, 0x2F,
+  ]
+  expect decode(sent) == "안녕 Я❤\u{FE0F}Я"
+}
+
+// README.md warns of what this test and the next two show.
+test "parts have to be decoded before they're joined" {
+  messages = split("Цілую! Mañana", 8).map(part => part.message)
+  expect messages.map(message => decode(message)).join("") == "Цілую! Mañana"
+  expect decode(messages.join([])) == "Цілую! Maёana"
+}
+
+test "padding is read as part of the message" {
+  expect decode(encode("Hello!") + [0, 0]) == "Hello!\u{A0}"
+  expect decode(encode("Hello!") + [0]) fails :truncated(6)
+}
+
+test "a message may end with a zero byte of its own" { expect encode("ok 😀").last() == 0 }
