@@ -1,18 +1,7 @@
 # Notes
 
 ## Open questions
-The ticket says that a web address arrives in one part, and that a cut moves back to just before it and
-no further. On some texts that would break another rule, so we've decided these:
-- **What if an address is too long for a packet?** It's cut, since every part has to fit (rule 7), and
-  valid text isn't refused (rule 3). The first cut inside it still moves back, so it begins a part, and
-  from there it's cut like other text. The caller isn't told, and the reader can't open that link.
-- **What if an address begins inside a visible character?** A few signs, such as U+0600, join the "h"
-  after them. We count that whole visible character as part of the address, because of rule 8.
-- **What if the text before an address doesn't fit, though more of it did?** The cut moves further back,
-  to the nearest place that fits, which keeps both rule 7 and the address.
-- **What if an address begins a part and fits, but the part is full somewhere inside it?** The cut moves
-  forward to just after the address. Like the last question, that takes a message that gets shorter as
-  its text grows.
+None.
 
 ## Rules that must always hold
 1. What I send is what arrives: the same characters in the same order, with every combining mark
@@ -34,6 +23,7 @@ no further. On some texts that would break another rule, so we've decided these:
 10. With words kept whole, my web address arrives in one part, if its own message fits a packet,
     whichever kinds of space are around it.
 11. The rule for web addresses moves no cut in a text that has none, or that's split into full parts.
+12. Every message that has already been sent still reads the same.
 
 ## Other rules
 - A text's ordinary encoding is UTF-8.
@@ -41,7 +31,8 @@ no further. On some texts that would break another rule, so we've decided these:
 - A symbol between letters takes up to two bytes if one of FORMAT.md's fixed windows has it, and
   otherwise up to three, or four above U+FFFF. The price of rule 6 is for letters and symbols together,
   so a letter may take two bytes where that saves as much on the symbols.
-- The link keeps a message whole, so an ordinary message has no length or checksum.
+- The link is trusted to deliver exactly each message's bytes, and the parts in order. So a message has
+  no length, checksum or number.
 - Any valid UTF-8 is text, including U+0000, noncharacters and code points that aren't assigned yet.
   A byte order mark is kept like any other character.
 - There's no limit on the length of a text, or on the size of a packet.
@@ -58,11 +49,19 @@ no further. On some texts that would break another rule, so we've decided these:
 - A web address begins with "http://" or "https://", in any mixture of small and capital ASCII letters,
   even straight after a letter or a bracket. It runs up to the next separator or the next visible
   character that has white space in it, which isn't part of it, or else to the end of the text. White
-  space is any character with Unicode's White_Space property. Another "http://" or "https://" within an
-  address belongs to it.
+  space is any character with Unicode's White_Space property. Each of 。、，！？ ends an address, even
+  within a link. An ASCII comma doesn't, and nor does another "http://" or "https://".
+- A link that begins "www." isn't an address.
+- An address that's too long for a packet is cut, and the caller isn't told. The first cut inside it
+  still moves back, so it begins a part, and from there it's cut like other text.
+- If an address begins inside a visible character, as after U+0600, all of that character is part of it.
 - Once in a while, a message gets shorter as its text grows. Then:
   - If moving a cut back to a separator makes the message too long, the part stays full, unless that
     cuts a web address.
+  - If the text before an address doesn't fit, though more of it did, the cut moves further back, to
+    the nearest place that fits.
+  - If an address begins a part and fits, but the part is full somewhere inside it, the cut moves
+    forward to just after the address.
   - If a part could be full at more than one place, any of them will do, and the same text and packet
     size always get the same one.
   - If a visible character is too long by itself, but fits with all the text that's left, that text is

@@ -1,4 +1,6 @@
 # Reviews
+The bug that these two reviews found is fixed, and the owner has settled all seven of their questions.
+NOTES.md and README.md have the answers.
 
 ## 2027-01-07, at 336ae32
 One small bug, which costs bytes. I found no lost or changed text, no panic and no slow input.
