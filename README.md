@@ -122,7 +122,7 @@ Symbols between letters don't raise the letters' price. Common ones take two byt
 so ❤️, which has two, takes four. Others, such as → and ⌛, take up to three, or four above U+FFFF.
 
 On one core, such a line usually takes 1 to 2 µs to encode (8 for Japanese), and under 0.5 µs to
-decode. Time and memory grow in line with the text. The slowest input that we found takes 1.7 µs a
+decode. Time and memory grow in line with the text. The slowest input that we found takes 1.9 µs a
 character. To measure your own messages, build bench/main.stet in the same way as the demo, and give
 it one on each line of its standard input.
 
