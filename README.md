@@ -69,31 +69,44 @@ itself, and you can show which words weren't delivered. Positions count bytes of
 is missing or out of turn. If your link doesn't see to that, number them yourself, and leave room for
 the number in the packet size.
 
-Cuts only fall between visible characters (Unicode's extended grapheme clusters), so a letter keeps its
-marks, and an emoji sequence, a flag or CR LF stays whole. By default, a cut moves back to just after
-the part's last ASCII space, tab, line end or one of 。、，！？, if that gives up no more than a third of its
-visible characters and the shorter text still fits. To ignore words and web addresses, and use fewer
-packets, call `split(text, 140, :full_parts)`. The empty text has no parts.
+### Where the cuts fall
+The package only cuts between *visible characters*, which are Unicode's extended grapheme clusters. So
+a letter keeps its marks, and an emoji sequence, a flag or CR LF stays whole. No part is empty, and the
+empty text has no parts.
 
-**By default, a web address arrives in one part, if it fits a packet.** An address begins with `http://`
-or `https://`, in small or capital letters, even straight after a letter or a bracket. It runs up to the
-next white space or one of 。、，！？, or to the end of the text. Any of Unicode's white space will do, such
-as a no-break or ideographic space, even with a mark or joiner after it. A cut that would fall inside an
-address moves back to just before it, however short that leaves the part. So at 30 bytes,
+If all the text that's left fits one packet, it's the last part. Otherwise the cut is chosen in three
+steps:
+1. The part is filled, until one more visible character would make its message too long.
+2. To keep words whole, the cut moves back to just after the part's last *separator*, if that gives up
+   no more than a third of its visible characters and the shorter text still fits. A separator is a
+   visible character that is just an ASCII space, a tab, LF, CR, CR LF or one of 。、，！？.
+3. If the cut is now inside a web address, it moves back to just before the address, however short that
+   leaves the part. A cut just before or just after an address isn't inside it.
+
+To stop after the first step, which ignores words and addresses and takes fewer packets, call
+`split(text, 140, :full_parts)`.
+
+### Web addresses
+By default, a web address arrives in one part if its own message fits a packet. At 30 bytes,
 "Photos: https://pics.example/a7Kq2 enjoy" is "Photos: ", "https://pics.example/a7Kq2 " and "enjoy".
 
-Nothing else ends an address: not an ASCII comma, another `http://`, or one of 。、，！？ that has a mark or
-joiner after it. So two links with only those between them count as one address, and the second can be
-cut even though it would fit a packet.
+An address begins with `http://` or `https://`, in any mixture of small and capital ASCII letters, even
+straight after a letter or a bracket. It stops before the next separator, or before the next visible
+character that has any of Unicode's white space in it, or else at the end of the text.
 
-**A link that has one of 。、，！？ in it can be cut there,** even if it fits a packet, since those end an
-address. At 33 bytes, "See https://ja.example/wiki/春、夏 ok" is "See https://ja.example/wiki/春、" and
-"夏 ok". What follows the sign is ordinary text, so a cut can fall in that too.
+That isn't always what a person would call the link, and not every address fits. So a link can be cut
+in these four cases, and **you aren't told when that happens.** The reader has to join the parts' texts
+to open it.
+- **The address is too long for a packet.** The text isn't refused. The address begins a part, and from
+  there it's cut like other text.
+- **Other text runs on from the link, and together they're too long.** A full stop, an ASCII comma and
+  another `http://` don't end an address, and nor does one of 。、，！？ that has a mark or joiner after it.
+  So the second of two links can be cut, even though it would fit a packet.
+- **The link has one of 。、，！？ in it.** The address ends there, and the rest is ordinary text. At 33 bytes,
+  "See https://ja.example/wiki/春、夏 ok" is "See https://ja.example/wiki/春、" and "夏 ok".
+- **The link has no `http://` or `https://`.** So www.pics.example is cut like any other word.
 
-**An address that's too long for a packet is still cut.** The text isn't refused, and you aren't told. The
-address begins a part and runs on into the next ones, so the reader has to join their texts to open it. A
-link without `http://` or `https://`, such as www.pics.example, is cut like any other word.
-
+### Refusals
 A refusal gives no parts. They're checked in this order:
 1. `InvalidPacketSize`: the packet size is below 1.
 2. `InvalidText`: the bytes aren't UTF-8.
