@@ -14,6 +14,12 @@ test "each kind of code, worked by hand" {
   expect decode([0x7F, 0x00, 0xC3, 0xA9]) == "\u{0}é"
 }
 
+test "a leading 7F marks a verbatim message, and isn't part of its text" {
+  expect decode([0x7F]) == ""
+  expect decode([0x7F, 0x7F]) == "\u{7F}"
+  expect decode([0x0E, 0x7F]) == "\u{7F}"
+}
+
 test "a move drops the oldest window, and keeps the other three" {
   expect decode([0x04, 0x31, 0x0E, 0x01, 0x49, 0x02, 0x34, 0x03, 0x28]) == "αéдب"
 }

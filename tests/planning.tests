@@ -57,6 +57,12 @@ test "an alphabet takes a byte for each character, and at most two more" {
   expect checked_size(text) <= text.char_count() + 2
 }
 
+test "a large script between two runs of letters doesn't raise their price" {
+  (cyrillic, greek) = ("Я❤\u{FE0F}", "Ω❤\u{FE0F}")
+  expect checked_size(cyrillic.repeat(10) + "你好" + cyrillic.repeat(10)) == 107
+  expect checked_size("你好" + cyrillic.repeat(20) + "你好" + greek.repeat(20)) == 213
+}
+
 test "no coding of these mixed messages is shorter" {
   expect is_shortest(
     each(

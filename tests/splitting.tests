@@ -1,5 +1,5 @@
 import manyscript {
-  CharacterTooLong, InvalidPacketSize, InvalidText, Part, decode, split, split_utf8,
+  CharacterTooLong, Cutting, InvalidPacketSize, InvalidText, Part, decode, split, split_utf8,
 }
 
 // Each part's text, as it's decoded without the others, its start and end, and its message's size.
@@ -110,6 +110,18 @@ test "a separator that's near enough is still where the cut goes" {
     == [("See the photos ", 0, 15, 15), ("(http://a.example/7) ", 15, 36, 21), ("now", 36, 39, 3)]
 }
 
+test "a full stop after a link is part of the address" {
+  text = "See http://a.example/1. Bye"
+  expect described(split(text, 22))
+    == [("See ", 0, 4, 4), ("http://a.example/1. ", 4, 24, 20), ("Bye", 24, 27, 3)]
+  expect described(split(text, 23)) == [("See http://a.example/1.", 0, 23, 23), (" Bye", 23, 27, 4)]
+}
+
+test "http:// is an address even with nothing after it" {
+  expect described(split("ab http://", 8)) == [("ab ", 0, 3, 3), ("http://", 3, 10, 7)]
+  expect described(split("ab http:/x", 8)) == [("ab http:", 0, 8, 8), ("/x", 8, 10, 2)]
+}
+
 test "an address within another belongs to it" {
   expect described(split("Go http://a.example/?u=http://b.example/1 ok", 40))
     == [("Go ", 0, 3, 3), ("http://a.example/?u=http://b.example/1 ", 3, 42, 39), ("ok", 42, 44, 2)]
@@ -140,6 +152,13 @@ test "any kind of space ends an address, so the link after it stays whole" {
 
   expect described(split("{first_link}\u{3000}{second_link}", 24, :full_parts))
     == [("{first_link}\u{3000}http", 0, 25, 24), ("://b.example/2", 25, 39, 14)]
+}
+
+test "a line separator ends an address, but a zero-width space isn't white space" {
+  expect described(split("{first_link}\u{2028}{second_link}", 24))
+    == [("{first_link}\u{2028}", 0, 21, 20), ("{second_link}", 21, 39, 18)]
+  expect described(split("{first_link}\u{200B}{second_link}", 24))
+    == [("{first_link}\u{200B}http", 0, 25, 24), ("://b.example/2", 25, 39, 14)]
 }
 
 test "the space isn't part of the address, and nor is the text after it" {
@@ -179,6 +198,19 @@ test "each part pays for its own window, so it reads without the others" {
     == [("αααααααα", 0, 16, 10), ("αααααααα", 16, 32, 10), ("αααα", 32, 40, 6)]
 }
 
+test "each part is verbatim only if its own codes would be too long" {
+  expect split("\u{1}\u{2}\u{3}\u{4}\u{5}", 3, each(Cutting.all)) == [
+    Part { message: [0x7F, 0x01, 0x02], start: 0, end: 2 },
+    Part { message: [0x7F, 0x03, 0x04], start: 2, end: 4 },
+    Part { message: [0x0E, 0x05], start: 4, end: 5 },
+  ]
+}
+
+test "splitting keeps a byte order mark" {
+  expect described(split("\u{FEFF}ab\u{FEFF}cd", 4))
+    == [("\u{FEFF}a", 0, 4, 4), ("b\u{FEFF}", 4, 8, 4), ("cd", 8, 10, 2)]
+}
+
 test "a letter keeps its marks, and CR LF and a flag stay whole" {
   expect described(split("abce\u{301}", 5, :full_parts))
     == [("abc", 0, 3, 3), ("e\u{301}", 3, 6, 3)]
@@ -190,6 +222,11 @@ test "a letter keeps its marks, and CR LF and a flag stay whole" {
 test "an emoji sequence stays whole, and is refused if it's longer than a packet" {
   expect described(split("ok {family}", 13)) == [("ok ", 0, 3, 3), ("{family}", 3, 28, 13)]
   expect split("ok {family}", 12) fails CharacterTooLong { offset: 3, size: 13 }
+}
+
+test "a conjunct stays whole, and is refused if it's longer than a packet" {
+  expect described(split("नमस्ते", 5)) == [("नम", 0, 6, 3), ("स्ते", 6, 18, 5)]
+  expect split("नमस्ते", 4) fails CharacterTooLong { offset: 6, size: 5 }
 }
 
 test "a million letters are split for small packets and for huge ones" {
