@@ -4,6 +4,7 @@
 import manyscript { CharacterTooLong, Cutting, Part, decode, encode, split }
 import random
 import unicode
+import ./helpers { texts }
 
 const separators: List<Text> = [" ", "\t", "\n", "\r", "\r\n", "。", "、", "，", "！", "？"]
 
@@ -118,11 +119,16 @@ fn check_split(text: Str, packet_size: Int, cutting: Cutting) {
   }
 }
 
+fn check_at_drawn_size(text: Str, edit rng: random.Rng) {
+  packet_size = 1 + rng.below(encode(text).size + 2)
+  for cutting in Cutting.all { check_split(text, packet_size, cutting) }
+}
+
 // Separators, and characters that join others or stop them from joining.
 const special =
   "    \t\n\r\r\n。、，！？\u{1}\u{7F}\u{301}\u{200D}\u{FE0F}\u{600}\u{94D}\u{1100}\u{1161}🇵🇭👨🏽"
 
-fn mixed_text(edit rng: random.Rng) -> Text {
+fn scripts_with_specials(edit rng: random.Rng) -> Text {
   starts = [0, 0x61, 0xE0, 0x3B1, 0x430, 0x915, 0xB95, 0x1200, 0x3041, 0x4E00, 0xAC00, 0x1F600]
   specials = special.char_list()
   var text = ""
@@ -141,9 +147,7 @@ fn mixed_text(edit rng: random.Rng) -> Text {
 
 fn check_mixture(seed: Int) {
   var rng = random.new(seed)
-  text = mixed_text(edit rng)
-  packet_size = 1 + rng.below(encode(text).size + 2)
-  for cutting in Cutting.all { check_split(text, packet_size, cutting) }
+  check_at_drawn_size(scripts_with_specials(edit rng), edit rng)
 }
 
 // The plain version takes cubic time. test/large.py splits long texts.
@@ -196,8 +200,7 @@ const scraps: List<Text> = [
 fn check_links(seed: Int) {
   var rng = random.new(seed), text = ""
   for _ in 0..rng.below(20) { text += scraps[rng.below(scraps.size)] }
-  packet_size = 1 + rng.below(encode(text).size + 2)
-  for cutting in Cutting.all { check_split(text, packet_size, cutting) }
+  check_at_drawn_size(text, edit rng)
 }
 
 test "any text with web addresses is split as the rules say" (seed: u32) { check_links(seed) }
@@ -212,7 +215,7 @@ test "a link that fits a packet arrives in one part, whichever kind of space is 
   links = ["http://a.example/1", "https://b.example/море", "http://c.example/照片"]
   text = "见{space}{links.join(space)}{space}见见"
   for packet_size in 23..60 {
-    received = split(text, packet_size).map(part => decode(part.message))
+    received = texts(split(text, packet_size))
     for link in links { expect received.any(words => words.contains(link)) }
   }
 }
@@ -226,7 +229,7 @@ const dearer_without_vav =
 test "a cut doesn't move back if the shorter text wouldn't fit" {
   words = "{dearer_without_ba} "
   expect encode(words).size == 41 and encode(words + "ባ").size == 40
-  expect split(words + "ባabc", 40).map(part => decode(part.message)) == [words + "ባ", "abc"]
+  expect texts(split(words + "ባabc", 40)) == [words + "ባ", "abc"]
 }
 
 test "the rest is one part if it fits, even if less of it wouldn't" {
@@ -248,21 +251,19 @@ test "a cut moves further back if the text before an address wouldn't fit" {
   text = "{dearer_without_link}http://ዬዡ/abc"
   expect encode(dearer_without_link).size == 53
   expect decode(split(text, 52, :full_parts)[0].message) == dearer_without_link + "http://ዬዡ"
-  expect split(text, 52).map(part => decode(part.message))
-    == [dearer_without_link.trim_suffix("ኳ"), "ኳhttp://ዬዡ/abc"]
+  expect texts(split(text, 52)) == [dearer_without_link.trim_suffix("ኳ"), "ኳhttp://ዬዡ/abc"]
 }
 
 test "and back again if that's inside another address" {
   first = "http://{dearer_without_link}"
-  expect split("a {first} http://ዬዡ/abc", 61).map(part => decode(part.message))
-    == ["a ", "{first} ", "http://ዬዡ/abc"]
+  expect texts(split("a {first} http://ዬዡ/abc", 61)) == ["a ", "{first} ", "http://ዬዡ/abc"]
 }
 
 test "an address that fits a packet stays whole, even if less of it wouldn't fit" {
   address = "http://{dearer_without_ba}ባ"
   expect encode(address).size == 46
   expect split("{address} ይሰ", 46, :full_parts)[0].end < address.size
-  expect split("{address} ይሰ", 46).map(part => decode(part.message)) == [address, " ይሰ"]
+  expect texts(split("{address} ይሰ", 46)) == [address, " ይሰ"]
 }
 
 test "texts whose messages shrink as they grow are split as the rules say, for every packet" {

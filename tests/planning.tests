@@ -1,14 +1,7 @@
 import manyscript { decode, encode }
 import random
-import ./model { Model, plain_decode }
-
-// Returns the size of a text's message, once both decoders have read it back.
-fn checked_size(text: Str) -> Int {
-  message = encode(text)
-  expect decode(message) == text and plain_decode(message) == :text("{text}")
-  expect message.size <= text.size + 1
-  message.size
-}
+import ./helpers { checked_size }
+import ./model { Model }
 
 fn is_shortest(text: Str) -> Bool {
   not Model().can_fit(text.char_list(), checked_size(text) - 1)
@@ -92,7 +85,7 @@ test "no coding is shorter for any four characters from a mixed set" {
 }
 
 // Runs of nearby characters, as in real text. Uniform ones would seldom share a window.
-fn mixed_text(seed: u32, runs: Int) -> Text {
+fn runs_of_neighbors(seed: u32, runs: Int) -> Text {
   starts = [
     0, 0x60, 0xC0, 0x380, 0x400, 0x900, 0x1EA0, 0x2BC0, 0x3040, 0x3FC0, 0x4E00, 0xABC0, 0xD780,
     0xFFC0, 0x1F600, 0x10FF80,
@@ -109,10 +102,12 @@ fn mixed_text(seed: u32, runs: Int) -> Text {
   text
 }
 
-test "any mixture comes back" (seed: u32, runs: u8) { _ = checked_size(mixed_text(seed, runs)) }
+test "any mixture comes back" (seed: u32, runs: u8) {
+  _ = checked_size(runs_of_neighbors(seed, runs))
+}
 
 test "a text that fills the search's trail many times comes back, and stays compact" {
-  _ = checked_size(mixed_text(1, 5000))
+  _ = checked_size(runs_of_neighbors(1, 5000))
 
   // The best coding has one switch for each word. Committing to a path early can cost a byte.
   best = 5000 * (14 + 2)

@@ -1,13 +1,7 @@
 import manyscript {
   CharacterTooLong, Cutting, InvalidPacketSize, InvalidText, Part, decode, split, split_utf8,
 }
-
-// Each part's text, as it's decoded without the others, its start and end, and its message's size.
-fn described(parts: [Part]) -> List<(Text, Int, Int, Int)> {
-  parts.map(part => (decode(part.message), Int(part.start), Int(part.end), Int(part.message.size)))
-}
-
-fn texts(parts: [Part]) -> List<Text> { parts.map(part => decode(part.message)) }
+import ./helpers { described, texts }
 
 const greeting = "Мамо, я вже в порту. Цілую!"
 const family = "👨\u{200D}👩\u{200D}👧\u{200D}👦"
