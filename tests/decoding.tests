@@ -1,6 +1,6 @@
 import manyscript { decode, encode, split }
 import random
-import ./model { Verdict, plain_decode }
+import ./plain_format { Verdict, plain_decode }
 
 fn decoded(message: [u8]) -> Verdict {
   Verdict.text(decode(message)) catch e {

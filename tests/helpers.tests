@@ -1,7 +1,7 @@
 // The helpers that several files of tests share.
 
 import manyscript { Part, decode, encode }
-import ./model { plain_decode }
+import ./plain_format { plain_decode }
 
 // Returns the size of a text's message, once both decoders have read it back.
 pub fn checked_size(text: Str) -> Int {

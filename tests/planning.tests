@@ -1,7 +1,7 @@
 import manyscript { decode, encode }
 import random
 import ./helpers { checked_size }
-import ./model { Model }
+import ./plain_format { Model }
 
 fn is_shortest(text: Str) -> Bool {
   not Model().can_fit(text.char_list(), checked_size(text) - 1)

@@ -4,7 +4,7 @@
 import manyscript { encode }
 import random
 import unicode
-import ./model
+import ./plain_format
 
 // `price` is the number of bytes for each character.
 table Script | first: Int | last: Int | price: Int {
@@ -119,8 +119,8 @@ fn any_symbols(edit rng: random.Rng, count: Int) -> Text {
 // The size of the code in FORMAT.md that gives a symbol in any state, and leaves that state alone.
 fn symbol_price(symbol: Char) -> Int {
   point = Int(symbol)
-  if model.is_direct(point) { return 1 }
-  if model.fixed_windows.any(start => start <= point < start + 128) { return 2 }
+  if plain_format.is_direct(point) { return 1 }
+  if plain_format.fixed_windows.any(start => start <= point < start + 128) { return 2 }
   if point <= 0xFFFF { 3 } else { 4 }
 }
 
