@@ -42,10 +42,16 @@ fn Script.draw(self, edit rng: random.Rng, count: Int) -> Text {
   }))
 }
 
-fn added_size(before: Str, more: Str) -> Int { encode(before + more).size - encode(before).size }
+// A run of text, what comes before it, and the most bytes that the run may add to the message.
+data Sample { before: Text = "", run: Text, limit: Int }
 
-fn check_price(before: Str, run: Str, price: Int) {
-  expect added_size(before, run) <= price * run.char_count() + entry_fee
+fn check_price(sample: Sample) {
+  expect encode(sample.before + sample.run).size - encode(sample.before).size <= sample.limit
+}
+
+// `price` is for each character of the run.
+fn one_script(before: Str, run: Str, price: Int) -> Sample {
+  Sample { before, run, limit: run.char_count() * price + entry_fee }
 }
 
 fn any_script(edit rng: random.Rng) -> Script { Script.all[rng.below(Script.all.size)] }
@@ -62,19 +68,19 @@ fn any_mixture(edit rng: random.Rng) -> Text {
   mixture
 }
 
-fn check_run_after_mixture(seed: Int) {
+fn run_after_mixture(seed: Int) -> Sample {
   var rng = random.new(seed)
   before = any_mixture(edit rng)
   script = any_script(edit rng)
   letters = script.draw(edit rng, [1, 2, 3, 60][rng.below(4)])
-  check_price(before, letters.repeat(60 / letters.char_count()), script.price)
+  one_script(before, letters.repeat(60 / letters.char_count()), script.price)
 }
 
 // What may follow a word, and its price.
 const gaps: List<(Text, Int)> = [("", 0), (" ", 1), ("\u{200C}", 2), ("、", 2), ("😂", 2)]
 
 // The words are in one script, or in two by turns, and then each change of script may take a byte.
-fn check_words_after_mixture(seed: Int) {
+fn words_after_mixture(seed: Int) -> Sample {
   var rng = random.new(seed)
   before = any_mixture(edit rng)
   scripts = List.filled_by(1 + rng.below(2), _ => any_script(edit rng))
@@ -89,7 +95,7 @@ fn check_words_after_mixture(seed: Int) {
     price += length * script.price + gap_price + Int(scripts.size > 1)
   }
 
-  expect added_size(before, words) <= price
+  Sample { before, run: words, limit: price }
 }
 
 // Emoji as phones type them, and other common signs. Some have a fixed window and some don't.
@@ -134,7 +140,7 @@ fn Script.draw_letter(self, edit rng: random.Rng) -> Text {
 
 // The same symbols follow each word, since a search is likeliest to stay wrong where a text
 // repeats. There may be more of them than it looks ahead.
-fn check_letters_between_symbols(seed: Int) {
+fn letters_between_symbols(seed: Int) -> Sample {
   var rng = random.new(seed)
   before = any_mixture(edit rng) + any_symbols(edit rng, rng.below(4))
   alphabets = Script.all.filter(script => script.price == 1)
@@ -152,83 +158,80 @@ fn check_letters_between_symbols(seed: Int) {
     price += length + gap_price
   }
 
-  expect added_size(before, words) <= price
+  Sample { before, run: words, limit: price }
 }
 
 test "a run of one script has its price, whatever came before it" (seed: u32) {
-  check_run_after_mixture(seed)
-}
-
-// A crowded beam is too rare for the generated seeds to be sure of meeting one.
-test "it has that price after each of 5,000 mixtures" {
-  for seed in 0..5000 { check_run_after_mixture(seed) }
+  check_price(run_after_mixture(seed))
 }
 
 test "words in one or two scripts have their price, whatever came before them" (seed: u32) {
-  check_words_after_mixture(seed)
-}
-
-test "they have that price after each of 5,000 mixtures" {
-  for seed in 0..5000 { check_words_after_mixture(seed) }
+  check_price(words_after_mixture(seed))
 }
 
 test "a letter takes a byte, whatever symbols are around it and whatever came before" (seed: u32) {
-  check_letters_between_symbols(seed)
+  check_price(letters_between_symbols(seed))
 }
 
-test "it takes a byte in each of 5,000 texts with symbols between their letters" {
-  for seed in 0..5000 { check_letters_between_symbols(seed) }
+// A crowded beam is too rare for the generated seeds to be sure of meeting one.
+const fixed_seeds = 5000
+
+test "a run of one script has its price, after each of 5,000 mixtures" {
+  for seed in 0..fixed_seeds { check_price(run_after_mixture(seed)) }
 }
 
-test "paths that tie don't shut out a move" {
-  check_price("ফ४अניתব৲픪긙", "մւ".repeat(60), 1)
-  check_price("቗ኧጀሸይ𞤚𞤮𞤽𞤡ዒጄቐፗ፼ቍቾዟኳዾሻጒዂጏጿጴዞዖኌ", "ÈÿÀ".repeat(40), 1)
-  check_price(
-    "ጷዬዴ጖ዔቪሺፕህጲጆየስዋኋኖዖነስየቪቂ፴ጃጅጾጓሦጝሤሁኜዅፔኝሔፁ኶ቀቪጃፀሿጬሔፉሕቘይጳኰቅ",
-    "セィャドキ・デヸナフサオ".repeat(10),
-    1,
-  )
+test "words in one or two scripts have their price, after each of 5,000 mixtures" {
+  for seed in 0..fixed_seeds { check_price(words_after_mixture(seed)) }
 }
 
-test "a window that's only needed much later doesn't keep paths tied" {
-  check_price(
-    "ろそゑはぁづしくどゆゖぞゃぴづょぇでゕぷらをぃょぅおおፔዴኬሱኹዮልፒሼዖሖከዖቁሺዙገኑቚኬዦመኡዮዽዩ቎ልፈቡኁጇ",
-    "ئؽضغغئرـحضضئيضسؤفْشءجِغٌٌتؼعِضَْآًٌْالحكضصأئلهغنتضيًفةذؿمضرٍ",
-    1,
-  )
+test "letters between symbols take a byte each, after each of 5,000 mixtures" {
+  for seed in 0..fixed_seeds { check_price(letters_between_symbols(seed)) }
 }
 
-test "a few words in other scripts don't make the rest of a message dearer" {
-  (before, part, price) =
-    each(("ናችሁ Biñan ", "はは😂", 4), ("ናችሁ ሰላም እንዴት ", "हा😂", 4), ("አመሰግናለሁ 안녕 ", "ฮา হা ", 8))
-
-  expect added_size(before, part.repeat(40)) <= 40 * price + entry_fee
-}
-
-const heart = "❤\u{FE0F}"
-
-test "letters between hearts take a byte each, after text that's cheapest in wide codes" {
-  before = each("안녕 ", "⏰⌛ ", "ጤና ")
-  expect encode(before + "Я{heart}".repeat(20)).size <= 110
-  expect encode(before + "Я{heart}".repeat(1000)).size <= 5010
-}
-
-test "so do other letters, between other symbols" {
-  (before, part, limit) = each(
-    ("⌛→ ", "Ω‼\u{FE0F}", 111),
-    ("⏰▶\u{FE0F} ", "ก☺\u{FE0F}", 113),
-    ("안녕 ", "Я°•", 110),
-    ("Я⌛⏰", "Я{heart}", 111),
+test "a run of one alphabet takes a byte a letter, after text that fills the beam with ties" {
+  (before, run) = each(
+    ("ফ४अניתব৲픪긙", "մւ".repeat(60)),
+    ("቗ኧጀሸይ𞤚𞤮𞤽𞤡ዒጄቐፗ፼ቍቾዟኳዾሻጒዂጏጿጴዞዖኌ", "ÈÿÀ".repeat(40)),
+    ("ጷዬዴ጖ዔቪሺፕህጲጆየስዋኋኖዖነስየቪቂ፴ጃጅጾጓሦጝሤሁኜዅፔኝሔፁ኶ቀቪጃፀሿጬሔፉሕቘይጳኰቅ", "セィャドキ・デヸナフサオ".repeat(10)),
+    // A window that's only needed much later mustn't keep paths tied.
+    (
+      "ろそゑはぁづしくどゆゖぞゃぴづょぇでゕぷらをぃょぅおおፔዴኬሱኹዮልፒሼዖሖከዖቁሺዙገኑቚኬዦመኡዮዽዩ቎ልፈቡኁጇ",
+      "ئؽضغغئرـحضضئيضسؤفْشءجِغٌٌتؼعِضَْآًٌْالحكضصأئلهغنتضيًفةذؿمضرٍ",
+    ),
   )
 
-  expect encode(before + part.repeat(20)).size <= limit
+  check_price(one_script(before, run, 1))
 }
 
-test "moves for the symbols don't crowd out the one for the letters" {
-  expect added_size("", "𞤕─🅰\u{FE0F}㊗".repeat(40)) <= 40 * 13 + entry_fee
+test "a repeated phrase has its price, whatever symbols it has and whatever came before" {
+  (before, phrase, price) = each(
+    ("ናችሁ Biñan ", "はは😂", 4),
+    ("ናችሁ ሰላም እንዴት ", "हा😂", 4),
+    ("አመሰግናለሁ 안녕 ", "ฮา হা ", 8),
+    // Moves for these symbols could crowd out the one for the letter.
+    ("", "𞤕─🅰\u{FE0F}㊗", 13),
+    // Unicode counts some of these symbols as letters.
+    ("안녕 ", "𞤕→㊗º", 9),
+    ("안녕 ", "ꧏﾟℹ\u{FE0F}º", 10),
+  )
+
+  check_price(Sample { before, run: phrase.repeat(40), limit: 40 * price + entry_fee })
 }
 
-test "nor do moves for symbols that Unicode counts as letters" {
-  (part, price) = each(("𞤕→㊗º", 9), ("ꧏﾟℹ\u{FE0F}º", 10))
-  expect added_size("안녕 ", part.repeat(40)) <= 40 * price + entry_fee
+// These limits are for the whole message, and are tighter than the entry fee would make them.
+test "letters between symbols take a byte each, after text that's cheapest in wide codes" {
+  (opening, phrase, count, limit) = each(
+    ("안녕 ", "Я❤\u{FE0F}", 20, 110),
+    ("⏰⌛ ", "Я❤\u{FE0F}", 20, 110),
+    ("ጤና ", "Я❤\u{FE0F}", 20, 110),
+    ("안녕 ", "Я❤\u{FE0F}", 1000, 5010),
+    ("⏰⌛ ", "Я❤\u{FE0F}", 1000, 5010),
+    ("ጤና ", "Я❤\u{FE0F}", 1000, 5010),
+    ("Я⌛⏰", "Я❤\u{FE0F}", 20, 111),
+    ("⌛→ ", "Ω‼\u{FE0F}", 20, 111),
+    ("⏰▶\u{FE0F} ", "ก☺\u{FE0F}", 20, 113),
+    ("안녕 ", "Я°•", 20, 110),
+  )
+
+  check_price(Sample { run: opening + phrase.repeat(count), limit })
 }
