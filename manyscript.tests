@@ -1,4 +1,4 @@
-test "each kind of code, worked by hand" {
+test "each kind of code decodes to the text that was worked out by hand" {
   expect decode([]) == ""
   expect decode("Hi!\r\n") == "Hi!\r\n"
   expect decode([0xC9]) == "é"

@@ -8,7 +8,7 @@ fn positions_for(char: Char, later: Str) -> List<Position> {
   positions
 }
 
-test "it looks 32 characters ahead, and no further" {
+test "the outlook sees 32 characters ahead, and no further" {
   expect positions_for('α', "你".repeat(31) + "β") == [0x1C]
   expect positions_for('α', "你".repeat(32) + "β") == []
 }

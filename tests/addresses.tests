@@ -52,7 +52,7 @@ test "an address may begin straight after a letter or a bracket" {
     == [("Photos (", 0, 8, 8), ("http://a.example/7) ", 8, 28, 20), ("now", 28, 31, 3)]
 }
 
-test "a separator that's near enough is still where the cut goes" {
+test "a cut before an address still goes to a separator that's near enough" {
   expect described(split("See the photos (http://a.example/7) now", 21))
     == [("See the photos ", 0, 15, 15), ("(http://a.example/7) ", 15, 36, 21), ("now", 36, 39, 3)]
 }
@@ -74,7 +74,7 @@ test "an address within another belongs to it" {
     == [("Go ", 0, 3, 3), ("http://a.example/?u=http://b.example/1 ", 3, 42, 39), ("ok", 42, 44, 2)]
 }
 
-test "nothing else is an address" {
+test "a link that doesn't begin with http:// or https:// isn't an address" {
   expect described(split("Photos: www.pics.example/a7Kq2xyz enjoy", 30))
     == [("Photos: www.pics.example/a7Kq2", 0, 30, 30), ("xyz enjoy", 30, 39, 9)]
   expect described(split("Photos: https:/pics.example/a7Kq2 enjoy", 30))
@@ -108,7 +108,7 @@ test "a line separator ends an address, but a zero-width space isn't white space
     == [("{first_link}\u{200B}http", 0, 25, 24), ("://b.example/2", 25, 39, 14)]
 }
 
-test "the space isn't part of the address, and nor is the text after it" {
+test "the space that ends an address isn't part of it, and nor is the text after that" {
   expect described(split("Go {first_link}\u{A0}see", 21))
     == [("Go {first_link}", 0, 21, 21), ("\u{A0}see", 21, 26, 4)]
   expect described(split("See {first_link}\u{3000}照片在这里请看一下", 31))

@@ -11,11 +11,11 @@ fn decoded(message: [u8]) -> Verdict {
   }
 }
 
-test "the decoder agrees with the plain one" (message: List<u8>) {
+test "the decoder agrees with the plain one on any bytes" (message: List<u8>) {
   expect decoded(message) == plain_decode(message)
 }
 
-test "they agree on every pair of bytes, in a narrow mode and both wide ones" {
+test "both decoders agree on every pair of bytes, in a narrow mode and both wide ones" {
   prefixes: List<List<u8>> = [[], [0x06, 0x60, 0x4F], [0x06, 0x00, 0xAC]]
   for prefix in prefixes {
     for pair in 0..0x10000 {
@@ -26,7 +26,7 @@ test "they agree on every pair of bytes, in a narrow mode and both wide ones" {
 }
 
 // The codes that follow show where each window is, and the mode.
-test "they agree on the longer codes, and on the state that each one leaves" {
+test "both decoders agree on the longer codes, and on the state that each one leaves" {
   after: List<u8> = [0x00, 0x00, 0x01, 0x00, 0x02, 0x00, 0x03, 0x00, 0x80, 0x20]
   starts: List<List<u8>> = [[0x04], [0x06], [0x07], [0x05, 0x00], [0x05, 0xFF], [0x08, 0xFF]]
   for start in starts {
@@ -38,7 +38,7 @@ test "they agree on the longer codes, and on the state that each one leaves" {
 }
 
 // Uniform bytes seldom change the state twice before they go wrong.
-test "they agree on messages that keep changing the state" (seed: u32) {
+test "both decoders agree on messages that keep changing the state" (seed: u32) {
   var rng = random.new(seed), message = List<u8>()
   for _ in 0..40 {
     message.push(u8(rng.below(if rng.below(2) == 0 { 9 } else { 256 })))
@@ -49,7 +49,7 @@ test "they agree on messages that keep changing the state" (seed: u32) {
   }
 }
 
-test "they agree on a real message that's cut anywhere, or has any one byte changed" {
+test "both decoders agree on a real message that's cut anywhere, or has any one byte changed" {
   text = "Jo: дé да αβγδ 你好吗 가각 😂😂😂😂😂 \u{10FFFF}\u{200D}ሰ"
   message = each(encode(text), concat([[0x7F], text]))
   for at in 0..message.size {
@@ -62,7 +62,7 @@ test "they agree on a real message that's cut anywhere, or has any one byte chan
   }
 }
 
-test "they agree on verbatim messages that end in any four bytes from the edges of UTF-8's ranges" {
+test "both decoders agree on verbatim messages that end in bytes from the edges of UTF-8's ranges" {
   edges: List<u8> = [
     0x7F, 0x80, 0x8F, 0x90, 0x9F, 0xA0, 0xBF, 0xC1, 0xC2, 0xDF, 0xE0, 0xE1, 0xED, 0xEF, 0xF0, 0xF1,
     0xF4, 0xF5,

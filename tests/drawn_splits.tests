@@ -42,9 +42,11 @@ test "any text is split as the rules say" (text: ShortText, packet_size: u8, cut
   check_split(text, Int(packet_size) + 1, cutting)
 }
 
-test "so is any mixture of scripts, marks and separators" (seed: u32) { check_mixture(seed) }
+test "any mixture of scripts, marks and separators is split as the rules say" (seed: u32) {
+  check_mixture(seed)
+}
 
-test "so is each of 2,000 mixtures" {
+test "each of 2,000 mixtures of scripts, marks and separators is split as the rules say" {
   for seed in 0..2000 { check_mixture(seed) }
 }
 
@@ -90,6 +92,6 @@ fn check_links(seed: Int) {
 
 test "any text with web addresses is split as the rules say" (seed: u32) { check_links(seed) }
 
-test "so is each of 2,000 texts with web addresses" {
+test "each of 2,000 texts with web addresses is split as the rules say" {
   for seed in 0..2000 { check_links(seed) }
 }

@@ -65,7 +65,7 @@ test "valid bytes give the same message as their text" (text: Text) {
   expect encode_utf8(text) == encode(text)
 }
 
-test "failures say where they are" {
+test "a failure to encode or decode says where the fault is" {
   expect "{InvalidText { offset: 6 }}" == "the text isn't valid UTF-8 at byte 6"
   expect (decode(['a', 0x04]) catch e { "{e}" }) == "the code at byte 1 is cut short"
   expect (decode(['a', 0x7F]) catch e { "{e}" }) == "the code at byte 1 isn't a character"

@@ -7,23 +7,23 @@ fn is_shortest(text: Str) -> Bool {
   not Model().can_fit(text.char_list(), checked_size(text) - 1)
 }
 
-test "it shifts for one character, and switches for several" {
+test "the planner shifts for one character, and switches for several" {
   expect encode("éдé") == [0xC9, 0x01, 0x34, 0xC9]
   expect encode("да") == [0x01, 0xB4, 0xB0]
 }
 
-test "it moves a window to where the later characters will fit too" {
+test "the planner moves a window to where the later characters will fit too" {
   expect checked_size("ααααΆ") == 7
   expect checked_size("ααααД") == 7
 }
 
-test "it goes wide for a large script, where ASCII still takes one byte" {
+test "the planner goes wide for a large script, where ASCII still takes one byte" {
   expect checked_size("我很好, 想你") == 1 + 5 * 2 + 2
   expect checked_size("잘 지내고 있어요") == 1 + 7 * 2 + 2
   expect checked_size("\u{E000}\u{F900}\u{FB50}\u{FFFD}") == 1 + 4 * 2
 }
 
-test "it moves a window for a run of emoji, but not for one" {
+test "the planner moves a window for a run of emoji, but not for one" {
   expect checked_size("ok 😂") == 3 + 2
   expect checked_size("ok 😂😂😂😭😂") == 3 + 4 + 4
 }
@@ -56,7 +56,7 @@ test "a large script between two runs of letters doesn't raise their price" {
   expect checked_size("你好" + cyrillic.repeat(20) + "你好" + greek.repeat(20)) == 213
 }
 
-test "no coding of these mixed messages is shorter" {
+test "sample messages in mixed scripts get the shortest coding" {
   expect is_shortest(
     each(
       "Привіт — ok 👍 Ґанок",
@@ -72,7 +72,7 @@ test "no coding of these mixed messages is shorter" {
   )
 }
 
-test "nor of these, which fill the beam with paths that all matter" {
+test "texts that fill the beam with paths that all matter get the shortest coding" {
   expect is_shortest(each("ሰላም ደህና", "ናችሁ ደህና", "はい ናችሁ はい", "はい 明日は Biñan ホテル"))
 }
 
@@ -102,7 +102,7 @@ fn runs_of_neighbors(seed: u32, runs: Int) -> Text {
   text
 }
 
-test "any mixture comes back" (seed: u32, runs: u8) {
+test "any mixture of scripts comes back" (seed: u32, runs: u8) {
   _ = checked_size(runs_of_neighbors(seed, runs))
 }
 

@@ -25,7 +25,7 @@ test "the rest is one part if it fits, even if less of it wouldn't" {
   expect split(dearer_without_vav + "\u{5F0}", 25).size == 1
 }
 
-test "otherwise a first character that's too long is refused, even if more would fit" {
+test "a first character that's too long is refused, even if it fits with some of what follows" {
   expect split(dearer_without_vav + "\u{5F0}abc", 25) fails CharacterTooLong { offset: 0, size: 26 }
 }
 
@@ -39,7 +39,7 @@ test "a cut moves further back if the text before an address wouldn't fit" {
   expect texts(split(text, 52)) == [dearer_without_link.trim_suffix("ኳ"), "ኳhttp://ዬዡ/abc"]
 }
 
-test "and back again if that's inside another address" {
+test "a cut that moves back from one address into another moves back again" {
   first = "http://{dearer_without_link}"
   expect texts(split("a {first} http://ዬዡ/abc", 61)) == ["a ", "{first} ", "http://ዬዡ/abc"]
 }

@@ -33,7 +33,7 @@ test "by default, a cut moves back to just after the last separator" {
   expect texts(split("abcdef g hij", 9)) == ["abcdef g ", "hij"]
 }
 
-test "it gives up at most a third of the visible characters, whatever their bytes" {
+test "keeping words whole gives up at most a third of the visible characters, whatever their bytes" {
   expect described(split("abcde fghij", 9)) == [("abcde ", 0, 6, 6), ("fghij", 6, 11, 5)]
   expect described(split("abcd efghij", 9)) == [("abcd efgh", 0, 9, 9), ("ij", 9, 11, 2)]
   expect texts(split("a {family}b", 15)) == ["a ", "{family}b"]
@@ -47,7 +47,7 @@ test "each separator stays with the words before it" {
   expect texts(split("abcdefg{separator}hijkl", 11)) == ["abcdefg{separator}", "hijkl"]
 }
 
-test "nothing else is a separator, and nor is one that has a mark" {
+test "other signs and spaces aren't separators, and nor is a separator that has a mark" {
   other = each(",", ".", "!", "?", "\u{B}", "\u{A0}", "\u{3000}", "．", " \u{301}", "。\u{301}")
   text = "abcdefghi{other}jklmnop"
   expect split(text, 14) == split(text, 14, :full_parts)
@@ -117,7 +117,7 @@ test "valid bytes give the same parts as their text" {
   expect split_utf8([], 1) == []
 }
 
-test "refusals say what's wrong" {
+test "a refusal to split says what's wrong" {
   expect "{InvalidPacketSize { size: 0 }}" == "the packet size has to be at least 1, but is 0"
   expect "{CharacterTooLong { offset: 3, size: 13 }}"
     == "the visible character at byte 3 needs a packet of 13 bytes"
