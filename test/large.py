@@ -46,27 +46,17 @@ def split(text, packet_size):
     )
 
 
-# Each text, its packet size, and how many parts it has, whether or not words are kept whole.
-SPLITS = {
-    "one letter in small packets": (repeated("я"), 140, 7195),
-    "one letter in huge packets": (repeated("я"), 500_000, 3),
-    "one letter in the largest packet": (repeated("я"), 2**63 - 1, 1),
-    "a part for each character": (repeated("a "), 1, CHARACTERS),
-    "control characters, which go verbatim": (repeated("\x01\x02"), 400_001, 3),
-    "flags, whose edges depend on all those before": (repeated("🇵🇭"), 140, 7353),
-    "one visible character": ("a" + repeated("\u0301"), 2 * CHARACTERS, 1),
-    "words in two alphabets": (repeated("привет नमस्ते "), 400_000, 3),
-    "Ethiopic, which keeps the beam full": (drawn(0x1200, 0x135A), 700_000, 3),
-}
-
-subprocess.run(["stet", "build", "bench/split.stet", "-o", "tmp/split"], check=True)
-for name, (text, packet_size, count) in SPLITS.items():
-    report = split(text, packet_size)
-    print(f"{name}: {report.stdout.decode()}{report.stderr.decode()}")
-    assert report.returncode == 0 and report.stdout.count(f": {count} parts".encode()) == 2
-
 # Each text, its packet size, and how many parts it has with words kept whole, and with full parts.
-LINKS = {
+SPLITS = {
+    "one letter in small packets": (repeated("я"), 140, 7195, 7195),
+    "one letter in huge packets": (repeated("я"), 500_000, 3, 3),
+    "one letter in the largest packet": (repeated("я"), 2**63 - 1, 1, 1),
+    "a part for each character": (repeated("a "), 1, CHARACTERS, CHARACTERS),
+    "control characters, which go verbatim": (repeated("\x01\x02"), 400_001, 3, 3),
+    "flags, whose edges depend on all those before": (repeated("🇵🇭"), 140, 7353, 7353),
+    "one visible character": ("a" + repeated("\u0301"), 2 * CHARACTERS, 1, 1),
+    "words in two alphabets": (repeated("привет नमस्ते "), 400_000, 3, 3),
+    "Ethiopic, which keeps the beam full": (drawn(0x1200, 0x135A), 700_000, 3, 3),
     "one address in tiny packets": ("http://" + "a" * (CHARACTERS - 7), 1, CHARACTERS, CHARACTERS),
     "addresses within an address": ("a " + repeated("https://"), 140, 7144, 7143),
     "one address in huge packets": ("a http://" + repeated("я"), 600_000, 3, 2),
@@ -76,7 +66,8 @@ LINKS = {
     ),
 }
 
-for name, (text, packet_size, whole, full) in LINKS.items():
+subprocess.run(["stet", "build", "bench/split.stet", "-o", "tmp/split"], check=True)
+for name, (text, packet_size, whole, full) in SPLITS.items():
     report = split(text, packet_size)
     print(f"{name}: {report.stdout.decode()}{report.stderr.decode()}")
     assert report.returncode == 0
