@@ -3,14 +3,11 @@
 
 import unicode
 import ./codes { Action, move_size }
-import ./windows { Position, Slot, State, slot_count, window_size, window_step }
-
-// A row is window_step code points.
-const window_rows = window_size / window_step
+import ./windows { Position, Slot, State, row_count, slot_count, window_rows, window_step }
 
 // The rows of the latest letters, going back for as long as one window could hold them all.
 pub type Alphabet { first_row: Int, last_row: Int }
-  claim 0 <= @first_row <= @last_row < 0x11_0000 / window_step
+  claim 0 <= @first_row <= @last_row < row_count
   claim @last_row - @first_row < window_rows
 
 // Returns the alphabet that's in use after one more character. A symbol leaves it as it was, and a

@@ -6,9 +6,13 @@ pub const window_step = 32
 pub const slot_count = 4
 pub const wide_size = 0x8000
 
+// A row is window_step code points, and rows are numbered from U+0000.
+pub const row_count = 0x11_0000 / window_step
+pub const window_rows = window_size / window_step
+
 pub type Slot = u8 where it < slot_count
 
-// Where a window starts, in units of window_step.
+// The row at which a window starts.
 pub type Position = u16
 
 // The Hangul range runs up to U+FFFF and carries on from U+0000.
