@@ -20,6 +20,8 @@ pub type CodeSize = Int where 1 <= it <= 4
 
 // A near move has nine bits for its position.
 const near_positions = 512
+const near_move_size = 3
+const far_move_size = 4
 
 // What a character's code does to the state. To stay is to use the shortest code that leaves it
 // alone, which may be a shift or a literal.
@@ -68,7 +70,7 @@ pub spec fn is_shortest(state: State, code: Code, char: Char) -> Bool {
 }
 
 pub fn move_size(position: Position) -> CodeSize {
-  if position < near_positions { 3 } else { 4 }
+  if position < near_positions { near_move_size } else { far_move_size }
 }
 
 pub inline fn write_code(state: State, char: Char, action: Action) -> Code {
@@ -87,12 +89,9 @@ pub inline fn write_code(state: State, char: Char, action: Action) -> Code {
     :switch(slot) => code(slot, 0x80 + point - state.start(slot), 2, state.with_mode(:narrow(slot)))
     :move(position) => {
       number = Int(position) * window_size + point - Int(position) * window_step
-      after = state.with_window(position)
-      if position < near_positions {
-        code(near_move_tag, number, 3, after)
-      } else {
-        code(far_move_tag, number, 4, after)
-      }
+      size = move_size(position)
+      tag = if size == near_move_size { near_move_tag } else { far_move_tag }
+      code(tag, number, size, state.with_window(position))
     }
     :widen => code(widen_tag, point, 3, state.with_mode(:wide(wide_range_of(u16(point)))))
   }
@@ -165,8 +164,8 @@ pub inline fn read_code(state: State, word: u32) -> Reading {
       after = if second >= 0x80 { state.with_mode(:narrow(slot)) } else { state }
       reading(state.start(slot) + offset, 2, after)
     }
-    codes.near_move_tag => read_move(state, next_two, 3)
-    codes.far_move_tag => read_move(state, next_three, 4)
+    codes.near_move_tag => read_move(state, next_two, near_move_size)
+    codes.far_move_tag => read_move(state, next_three, far_move_size)
     codes.widen_tag => reading(next_two, 3, state.with_mode(:wide(wide_range_of(next_two))))
     codes.literal_tag => reading(next_two, 3, state)
     codes.long_literal_tag => reading(next_three, 4, state)
