@@ -2,6 +2,8 @@
 //
 // A code is handled as a word, with its first byte lowest.
 
+part proofs/codes
+
 import ./windows {
   Position, Slot, State, fixed_starts, fixed_window_of, slot_count, wide_range_of, window_holds,
   window_size, window_step,
@@ -43,29 +45,6 @@ pub fn Action.reaches(self, state: State, point: Int) -> Bool {
     :switch(slot) => state.holds(slot, point)
     :move(position) => window_holds(Int(position) * window_step, point)
     :widen => point <= 0xFFFF
-  }
-}
-
-// The state after an action that reaches its character.
-pub spec fn Action.applied(self, state: State, point: Int) -> State {
-  match self {
-    :stay => state
-    :switch(slot) => state.with_mode(:narrow(slot))
-    :move(position) => state.with_window(position)
-    :widen => state.with_mode(:wide(wide_range_of(u16.wrap(point))))
-  }
-}
-
-// Whether a reader in the same state gets this character from a code, and stays in step.
-pub spec fn reads_back(state: State, code: Code, char: Char) -> Bool {
-  read_code(state, code.word) == Reading { char, size: code.size, state: code.state }
-}
-
-// Whether no shorter code gives this character and leads to the same state.
-pub spec fn is_shortest(state: State, code: Code, char: Char) -> Bool {
-  every word: u32 {
-    other = read_code(state, word)
-    if other.char == char and other.state == code.state { code.size <= other.size }
   }
 }
 

@@ -2,11 +2,11 @@
 
 pub module
 
-import ./codes { read_code, verbatim_tag }
-import ./meaning { can_be_completed, extend_prefix, meaning_is_bounded, meaning_of, word_of }
+import ./codes { extend_prefix, meaning_is_bounded, meaning_of, read_code, verbatim_tag, word_of }
 import ./parts { is_refusal, is_split, keeps_addresses }
 import ./planner
 import ./splitter
+import ./utf8 { can_be_completed, first_fault, is_first_fault }
 import ./windows { initial_state }
 import ./writer
 
@@ -238,13 +238,4 @@ internal fn word_at(message: [u8], offset: Size) -> u32 {
   claim result == word_of(message[offset..])
 
   message.le32(offset) else u32.wrap(message[offset..].load_le64_padded())
-}
-
-// Whether everything before an offset is valid UTF-8, and no valid character starts there.
-spec fn is_first_fault(bytes: [u8], offset: Int) -> Bool {
-  0 <= offset < bytes.size and is_utf8(bytes[..offset]) and not utf8_whole(bytes, offset)
-}
-
-fn first_fault(bytes: [u8]) -> Size {
-  bytes.find_invalid_utf8() else panic("bytes that aren't UTF-8 have a fault")
 }

@@ -1,6 +1,8 @@
 // Looks a little way ahead of a character, to find where it's worth putting a window for it.
 // Without this, the search would fill up with moves that no later character uses.
 
+part proofs/outlook
+
 import ./windows { Position, State, row_count, slot_count, window_rows, window_step }
 
 // How many of the next characters are looked at.
@@ -19,10 +21,6 @@ const window_mask = (1 << window_rows) - 1
 // Bit i of `rows` is set if one of those characters is in row `first_row + i`.
 pub type Outlook { first_row: Int, rows: Int }
   claim -reach <= @first_row < row_count, 0 <= @rows < 1 << span
-
-pub spec fn Outlook.is_for(self, char: Char) -> Bool {
-  @first_row == Int(char) / window_step - reach
-}
 
 pub fn Outlook.new(char: Char, later: [Char]) -> Outlook {
   claim never panics

@@ -1,7 +1,8 @@
 // Laws that involve both encoding and decoding. The package's users can't import this file.
 
+import ./codes { cut_code_is_char }
 import ./manyscript { Cutting, decode, encode, encode_utf8, split }
-import ./meaning { cut_char_can_be_completed, cut_code_is_char }
+import ./utf8 { cut_char_can_be_completed }
 import ./windows { initial_state }
 
 // Decoding a text's message succeeds, and gives that text.

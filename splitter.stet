@@ -7,9 +7,8 @@
 part proofs/splitter
 
 import unicode
-import ./codes { read_code }
+import ./codes { meaning_of, read_code }
 import ./manyscript { CharacterTooLong, Cutting, Part, codes_of, encode, text_of, word_at }
-import ./meaning { meaning_of }
 import ./parts {
   are_edges, ends_address_at, has_scheme_at, is_address, is_refusal, is_split, is_too_long,
   keeps_addresses, spares_addresses,

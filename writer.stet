@@ -1,8 +1,9 @@
 // Writes a text's codes by following a plan. The plan only decides how long the message is: every
 // plan that can be followed gives a message with the same text.
 
-import ./codes { Action, is_direct, write_code }
-import ./meaning { meaning_of, append_code, append_direct }
+part proofs/writer
+
+import ./codes { Action, append_code, append_direct, is_direct, meaning_of, write_code }
 import ./windows { State, initial_state }
 
 // The action for one character. The index counts only the characters that aren't direct.
@@ -10,30 +11,6 @@ pub data Turn { index: Size, action: Action }
 
 // A turn whose action doesn't reach its character, as when the plan was made for another text.
 pub data WrongTurn { index: Size }
-
-// The characters that a turn's index counts.
-pub spec fn indexed_chars(text: Str) -> [Char] {
-  text.chars.remaining().filter(char => not is_direct(Int(char)))
-}
-
-// The state after a turn, or none if it doesn't reach its character.
-pub spec fn Turn.taken(self, state: State, chars: [Char]) -> State? {
-  char = try chars.get(@index)
-  if @action.reaches(state, Int(char)) { @action.applied(state, Int(char)) } else { none }
-}
-
-// The state after all of these turns, or none if one of them doesn't reach its character.
-pub spec fn state_after(state: State, chars: [Char], turns: [Turn]) -> State? {
-  decreases turns.size
-
-  turn = turns.first() else return state
-  state_after(try turn.taken(state, chars), chars, turns[1..])
-}
-
-// Whether each of a plan's turns reaches its character, from where the turns before it end.
-pub spec fn fits(plan: [Turn], text: Str) -> Bool {
-  state_after(initial_state, indexed_chars(text), plan) is not none
-}
 
 // The plan is in order of index. A character that has no turn leaves the state alone.
 pub fn write(text: Str, plan: [Turn]) -> List<u8> fails WrongTurn {

@@ -1,9 +1,30 @@
-// What a series of codes stands for, and the lemmas behind the round trip and the decoder's
-// failures. The writer and the decoder are each proved against meaning_of. None of this is
-// compiled.
+// What a code, and a series of codes, stands for, and the lemmas behind the round trip and the
+// decoder's failures. The writer and the decoder are each proved against meaning_of.
 
-import ./codes { Code, CodeSize, is_direct, read_code, reads_back }
-import ./windows { State }
+part of codes
+
+// The state after an action that reaches its character.
+pub spec fn Action.applied(self, state: State, point: Int) -> State {
+  match self {
+    :stay => state
+    :switch(slot) => state.with_mode(:narrow(slot))
+    :move(position) => state.with_window(position)
+    :widen => state.with_mode(:wide(wide_range_of(u16.wrap(point))))
+  }
+}
+
+// Whether a reader in the same state gets this character from a code, and stays in step.
+pub spec fn reads_back(state: State, code: Code, char: Char) -> Bool {
+  read_code(state, code.word) == Reading { char, size: code.size, state: code.state }
+}
+
+// Whether no shorter code gives this character and leads to the same state.
+pub spec fn is_shortest(state: State, code: Code, char: Char) -> Bool {
+  every word: u32 {
+    other = read_code(state, word)
+    if other.char == char and other.state == code.state { code.size <= other.size }
+  }
+}
 
 // A text in UTF-8, and the state after its last character.
 pub spec data Meaning { text: List<u8>, state: State }
@@ -163,34 +184,5 @@ pub proof fn cut_code_is_char(start: State, message: [u8], offset: Int, size: In
         word_of(message[offset..]),
       )
     }
-  }
-}
-
-// Whether more bytes could make these start with a character. Every range that UTF-8 allows for a
-// later byte has 0x80 or 0xBF in it.
-pub spec fn can_be_completed(bytes: [u8]) -> Bool {
-  utf8_whole(bytes + [0x80, 0x80, 0x80], 0) or utf8_whole(bytes + [0xBF, 0xBF, 0xBF], 0)
-}
-
-// If valid UTF-8 is cut at `size`, what's left of a character can be completed.
-pub proof fn cut_char_can_be_completed(bytes: [u8], offset: Int, size: Int) {
-  claim if 0 <= offset < size <= bytes.size and is_utf8(bytes) and is_utf8(bytes[..offset]) {
-    can_be_completed(bytes[offset..size])
-  }
-
-  if 0 <= offset < size <= bytes.size and is_utf8(bytes) and is_utf8(bytes[..offset]) {
-    skip_valid_prefix(bytes, offset)
-  }
-}
-
-proof fn skip_valid_prefix(bytes: [u8], offset: Int) {
-  require 0 <= offset <= bytes.size, is_utf8(bytes), is_utf8(bytes[..offset])
-  decreases offset
-
-  claim is_utf8(bytes[offset..])
-
-  if offset > 0 {
-    width = utf8_width(bytes[0])
-    skip_valid_prefix(bytes[width..], offset - width)
   }
 }
