@@ -119,6 +119,15 @@ fn code(first: Int, number: Int, size: CodeSize, state: State) -> Code {
   Code { word: u32(first + number * 256), size, state }
 }
 
+// Returns the four bytes at an offset, with zeros for any that are past the end.
+pub fn word_at(message: [u8], offset: Size) -> u32 {
+  require offset < message.size
+
+  claim result == word_of(message[offset..])
+
+  message.le32(offset) else u32.wrap(message[offset..].load_le64_padded())
+}
+
 // Reads the code at the start of a word, and ignores the bytes after it.
 pub inline fn read_code(state: State, word: u32) -> Reading {
   claim never panics

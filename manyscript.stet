@@ -2,11 +2,12 @@
 
 pub module
 
-import ./codes { extend_prefix, meaning_is_bounded, meaning_of, read_code, verbatim_tag, word_of }
+import ./codes { meaning_is_bounded, meaning_of, verbatim_tag }
+import ./decoder { is_first_damage, text_of }
 import ./parts { is_refusal, is_split, keeps_addresses }
 import ./planner
 import ./splitter
-import ./utf8 { can_be_completed, first_fault, is_first_fault }
+import ./utf8 { first_fault, is_first_fault }
 import ./windows { initial_state }
 import ./writer
 
@@ -17,17 +18,9 @@ InvalidText is Shown {
   fn text(self) -> Text { "the text isn't valid UTF-8 at byte {@offset}" }
 }
 
-// Why a message can't be read. Each case has the offset of the faulty code in the message.
-pub type Damaged = truncated(Size) | not_a_character(Size)
-
-Damaged is Shown {
-  fn text(self) -> Text {
-    match self {
-      :truncated(offset) => "the code at byte {offset} is cut short"
-      :not_a_character(offset) => "the code at byte {offset} isn't a character"
-    }
-  }
-}
+// Why a message can't be read: `:truncated(offset)` or `:not_a_character(offset)`, with the offset
+// of the faulty code in the message.
+pub type Damaged = decoder.Damaged
 
 // The message for the bytes of a text's UTF-8 from `start` up to, but not including, `end`.
 pub data Part { message: List<u8>, start: Size, end: Size }
@@ -101,11 +94,7 @@ pub fn decode(message: [u8]) -> Text fails Damaged {
   // A small message can't fill the reader's memory.
   claim if succeeds { result.size <= 4 * message.size }
 
-  if message.first() == verbatim_tag {
-    decode_verbatim(message[1..])
-  } else {
-    decode_codes(message)
-  }
+  decoder.decode(message)
 }
 
 // Cuts a text between visible characters, into parts whose messages each fit a packet. Each has to
@@ -150,92 +139,4 @@ pub fn split_utf8(bytes: [u8], packet_size: Int, cutting: Cutting = :whole_words
 
 fn check_packet_size(size: Int) fails InvalidPacketSize {
   if size < 1 { fail InvalidPacketSize { size } }
-}
-
-// The UTF-8 of the text that a message stands for, or none if it's damaged.
-internal spec fn text_of(message: [u8]) -> [u8]? {
-  if message.first() != verbatim_tag { return (try meaning_of(initial_state, message)).text }
-  if is_utf8(message[1..]) { message[1..] } else { none }
-}
-
-// Whether a message is sound up to a failure's offset, and the code there has that fault.
-spec fn is_first_damage(message: [u8], problem: Damaged) -> Bool {
-  if message.first() == verbatim_tag {
-    is_first_verbatim_damage(message[1..], problem)
-  } else {
-    is_first_code_damage(message, problem)
-  }
-}
-
-spec fn is_first_code_damage(message: [u8], problem: Damaged) -> Bool {
-  offset = offset_of(problem)
-  if offset >= message.size { return false }
-  before = meaning_of(initial_state, message[..offset]) else return false
-  code = read_code(before.state, word_of(message[offset..]))
-  is_whole = offset + code.size <= message.size
-  match problem {
-    :truncated(_) => not is_whole
-    :not_a_character(_) => is_whole and code.char is none
-  }
-}
-
-spec fn is_first_verbatim_damage(body: [u8], problem: Damaged) -> Bool {
-  fault = offset_of(problem) - 1
-  is_first_fault(body, fault) and (problem is :truncated(_)) == can_be_completed(body[fault..])
-}
-
-spec fn offset_of(problem: Damaged) -> Int {
-  match problem {
-    :truncated(offset) | :not_a_character(offset) => offset
-  }
-}
-
-fn decode_verbatim(body: [u8]) -> Text fails Damaged {
-  claim if fails problem { is_first_verbatim_damage(body, problem) }
-
-  if body.utf8() is some(text) { return text }
-  fault = first_fault(body)
-  if fault == body.trim_partial_char().size { fail :truncated(fault + 1) }
-  fail :not_a_character(fault + 1)
-}
-
-fn decode_codes(message: [u8]) -> Text fails Damaged {
-  claim fails == (meaning_of(initial_state, message) is none)
-  claim if succeeds and meaning_of(initial_state, message) is some(whole) {
-    result.bytes == whole.text
-  }
-
-  claim if fails problem { is_first_code_damage(message, problem) }
-
-  var text = "", state = initial_state
-  var offset: Size = 0
-  text.reserve(message.size * 3)
-  while offset < message.size {
-    invariant (meaning_of(initial_state, message) is none)
-      == (meaning_of(state, message[offset..]) is none)
-    invariant if meaning_of(initial_state, message) is some(whole)
-        and meaning_of(state, message[offset..]) is some(rest) {
-      whole.text == text.bytes + rest.text
-    }
-
-    invariant meaning_of(initial_state, message[..offset]) is some(done) and done.state == state
-
-    code = read_code(state, word_at(message, offset))
-    if code.size > message.size - offset { fail :truncated(offset) }
-    text.push_char(code.char else fail :not_a_character(offset))
-    proof extend_prefix(initial_state, message, offset, state)
-    state = code.state
-    offset += code.size
-  }
-
-  text
-}
-
-// Returns the four bytes at an offset, with zeros for any that are past the end.
-internal fn word_at(message: [u8], offset: Size) -> u32 {
-  require offset < message.size
-
-  claim result == word_of(message[offset..])
-
-  message.le32(offset) else u32.wrap(message[offset..].load_le64_padded())
 }

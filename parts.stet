@@ -2,7 +2,8 @@
 // compiled.
 
 import unicode
-import ./manyscript { CharacterTooLong, Part, encode, text_of }
+import ./decoder { text_of }
+import ./manyscript { CharacterTooLong, Part, encode }
 import ./splitter { edges_of }
 
 // Whether these are the offset of each visible character in order, and then the text's size.

@@ -7,8 +7,9 @@
 part proofs/splitter
 
 import unicode
-import ./codes { meaning_of, read_code }
-import ./manyscript { CharacterTooLong, Cutting, Part, codes_of, encode, text_of, word_at }
+import ./codes { meaning_of, read_code, word_at }
+import ./decoder { text_of }
+import ./manyscript { CharacterTooLong, Cutting, Part, codes_of, encode }
 import ./parts {
   are_edges, ends_address_at, has_scheme_at, is_address, is_refusal, is_split, is_too_long,
   keeps_addresses, spares_addresses,
