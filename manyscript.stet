@@ -2,14 +2,11 @@
 
 pub module
 
-import ./codes { meaning_is_bounded, meaning_of, verbatim_tag }
 import ./decoder { is_first_damage, text_of }
+import ./encoder
 import ./parts { is_refusal, is_split, keeps_addresses }
-import ./planner
 import ./splitter
 import ./utf8 { first_fault, is_first_fault }
-import ./windows { initial_state }
-import ./writer
 
 // Bytes that aren't UTF-8. Those before `offset` are valid, and no character starts there.
 pub data InvalidText { offset: Size }
@@ -55,18 +52,10 @@ pub fn encode(text: Str) -> List<u8> {
   claim never panics
   claim terminates
 
-  message = codes_of(text)
-  proof meaning_is_bounded(initial_state, message)
-  if message.size <= text.size + 1 { message } else { concat([[verbatim_tag], text]) }
-}
+  // The claims about a part's message name the encoder's function.
+  claim result == encoder.encode(text)
 
-// Returns a text's codes, even if a verbatim message would be shorter.
-internal fn codes_of(text: Str) -> List<u8> {
-  claim meaning_of(initial_state, result) is some(meaning) and meaning.text == text.bytes
-
-  writer.write(text, planner.plan(text)) catch _ {
-    panic("the planner only takes turns that reach their characters")
-  }
+  encoder.encode(text)
 }
 
 // Like encode, for bytes that haven't been checked.

@@ -3,7 +3,8 @@
 
 import unicode
 import ./decoder { text_of }
-import ./manyscript { CharacterTooLong, Part, encode }
+import ./encoder { encode }
+import ./manyscript { CharacterTooLong, Part }
 import ./splitter { edges_of }
 
 // Whether these are the offset of each visible character in order, and then the text's size.

@@ -7,14 +7,13 @@
 part proofs/splitter
 
 import unicode
-import ./codes { meaning_of, read_code, word_at }
 import ./decoder { text_of }
-import ./manyscript { CharacterTooLong, Cutting, Part, codes_of, encode }
+import ./encoder { encode, estimate_fitting_size }
+import ./manyscript { CharacterTooLong, Cutting, Part }
 import ./parts {
   are_edges, ends_address_at, has_scheme_at, is_address, is_refusal, is_split, is_too_long,
   keeps_addresses, spares_addresses,
 }
-import ./windows { initial_state }
 
 // Visible character number i runs from `edges[i]` to `edges[i + 1]`. `in_address[i]` says whether a
 // cut just before it is inside a web address. That list is empty for full parts, which ignore
@@ -266,34 +265,4 @@ fn Splitter.longest_piece(self, first: Size, limit: Size) -> Piece {
     if take @piece(first, end) is some(piece) { return piece }
     end -= 1
   }
-}
-
-// Returns roughly how many bytes at the start of a text would fill a packet. It only affects the
-// effort, and which cut is found if a part is full at several.
-//
-// Cutting a text short only changes what the planner does within its lookahead of the cut, and the
-// paths before that are within its slack of each other. So the error has a limit that doesn't
-// depend on the packet's size. A binary search would take more tries for a larger packet.
-fn estimate_fitting_size(text: Str, packet_size: Int) -> Int {
-  require packet_size >= 1
-
-  claim never panics
-  claim terminates
-
-  // No code is shorter than a byte, so these are all the characters that could fit.
-  codes = codes_of(text.first_chars(packet_size))
-  var state = initial_state, size = 0
-  var offset: Size = 0
-  while offset < codes.size {
-    invariant offset <= codes.size and meaning_of(state, codes[offset..]) is not none
-
-    code = read_code(state, word_at(codes, offset))
-    if code.size > packet_size - offset { break }
-    size += (code.char else panic("the writer's codes are all characters")).utf8_size()
-    state = code.state
-    offset += code.size
-  }
-
-  // A verbatim message may hold more.
-  max(size, packet_size - 1)
 }
