@@ -1,24 +1,10 @@
 // What it means to split a text, in terms of the text and its parts alone. None of this is
 // compiled.
 
-import unicode
 import ./decoder { text_of }
 import ./encoder { encode }
 import ./manyscript { CharacterTooLong, Part }
-import ./splitter { edges_of }
-
-// Whether these are the offset of each visible character in order, and then the text's size.
-pub spec fn are_edges(text: Str, edges: [Size]) -> Bool {
-  edges.first() == 0
-    and edges.last() == text.size
-    and (every edge in edges { text.is_boundary(edge) })
-    and (every i in 0..edges.size {
-      every j in 0..i { edges[j] < edges[i] }
-    })
-    and every i in 1..edges.size {
-      edges[i] == edges[i - 1] + unicode.first_grapheme_size(text[edges[i - 1]..])
-    }
-}
+import ./visible { edges_of }
 
 // Whether a part has some of the text, as an ordinary message that fits a packet.
 spec fn is_packed(text: Str, packet_size: Int, part: Part) -> Bool {

@@ -6,14 +6,14 @@
 
 part proofs/splitter
 
-import unicode
 import ./decoder { text_of }
 import ./encoder { encode, estimate_fitting_size }
 import ./manyscript { CharacterTooLong, Cutting, Part }
 import ./parts {
-  are_edges, ends_address_at, has_scheme_at, is_address, is_refusal, is_split, is_too_long,
-  keeps_addresses, spares_addresses,
+  ends_address_at, has_scheme_at, is_address, is_refusal, is_split, is_too_long, keeps_addresses,
+  spares_addresses,
 }
+import ./visible { are_edges, edges_of, is_separator }
 
 // Visible character number i runs from `edges[i]` to `edges[i + 1]`. `in_address[i]` says whether a
 // cut just before it is inside a web address. That list is empty for full parts, which ignore
@@ -55,21 +55,6 @@ pub fn split(text: Str, packet_size: Int, cutting: Cutting) -> List<Part> fails 
   }
 
   parts
-}
-
-// Returns the offset of each visible character, and then the text's size.
-pub fn edges_of(text: Str) -> List<Size> {
-  claim never panics
-  claim terminates
-  claim are_edges(text, result)
-
-  var edges: List<Size> = [0], offset: Size = 0
-  while offset < text.size {
-    offset += unicode.first_graphemes(text[offset..], 1).size
-    edges.push(offset)
-  }
-
-  edges
 }
 
 // Returns whether each edge is inside a web address.
@@ -219,10 +204,6 @@ fn Splitter.piece_of_words(self, first: Size, full_end: Size) -> Piece? {
   }
 
   if end == full_end { none } else { @piece(first, end) }
-}
-
-fn is_separator(visible: Str) -> Bool {
-  visible is " " | "\t" | "\n" | "\r" | "\r\n" | "。" | "、" | "，" | "！" | "？"
 }
 
 fn Splitter.full_piece(self, first: Size) -> Piece {

@@ -1,0 +1,28 @@
+// Finds a text's visible characters, which are Unicode's extended grapheme clusters.
+//
+// They're numbered from 0, and number i runs from `edges[i]` to `edges[i + 1]`. A cut has the
+// number of the visible character after it.
+
+part proofs/visible
+
+import unicode
+
+// Returns the offset of each visible character, and then the text's size.
+pub fn edges_of(text: Str) -> List<Size> {
+  claim never panics
+  claim terminates
+  claim are_edges(text, result)
+
+  var edges: List<Size> = [0], offset: Size = 0
+  while offset < text.size {
+    offset += unicode.first_graphemes(text[offset..], 1).size
+    edges.push(offset)
+  }
+
+  edges
+}
+
+// Whether a visible character ends a word.
+pub fn is_separator(visible: Str) -> Bool {
+  visible is " " | "\t" | "\n" | "\r" | "\r\n" | "。" | "、" | "，" | "！" | "？"
+}
