@@ -19,13 +19,14 @@ InvalidText is Shown {
 // of the faulty code in the message.
 pub type Damaged = decoder.Damaged
 
-// The message for the bytes of a text's UTF-8 from `start` up to, but not including, `end`.
-pub data Part { message: List<u8>, start: Size, end: Size }
+// A part of a split text. Its `message` is for the bytes of the text's UTF-8 from its `start` up
+// to, but not including, its `end`.
+pub type Part = parts.Part
 
-// To keep words whole, a part may give up as much as a third of its visible characters, or more to
-// keep a web address whole. An address that's too long for a packet is still cut. Full parts ignore
-// words and addresses, and take fewer packets.
-pub type Cutting = whole_words | full_parts
+// Either `:whole_words` or `:full_parts`. To keep words whole, a part may give up as much as a
+// third of its visible characters, or more to keep a web address whole. An address that's too long
+// for a packet is still cut. Full parts ignore words and addresses, and take fewer packets.
+pub type Cutting = parts.Cutting
 
 // A packet size below 1.
 pub data InvalidPacketSize { size: Int }
@@ -36,13 +37,7 @@ InvalidPacketSize is Shown {
 
 // The visible character at `offset` would begin a part, but its own message takes `size` bytes,
 // which is more than a packet.
-pub data CharacterTooLong { offset: Size, size: Size }
-
-CharacterTooLong is Shown {
-  fn text(self) -> Text {
-    "the visible character at byte {@offset} needs a packet of {@size} bytes"
-  }
-}
+pub type CharacterTooLong = parts.CharacterTooLong
 
 // Returns the message for a text. It's at most one byte longer than the text's UTF-8.
 pub fn encode(text: Str) -> List<u8> {

@@ -8,10 +8,9 @@ part proofs/splitter
 
 import ./decoder { text_of }
 import ./encoder { encode, estimate_fitting_size }
-import ./manyscript { CharacterTooLong, Cutting, Part }
 import ./parts {
-  ends_address_at, has_scheme_at, is_address, is_refusal, is_split, is_too_long, keeps_addresses,
-  spares_addresses,
+  CharacterTooLong, Cutting, Part, ends_address_at, has_scheme_at, is_address, is_refusal, is_split,
+  is_too_long, keeps_addresses, spares_addresses,
 }
 import ./visible { are_edges, edges_of, is_separator }
 
