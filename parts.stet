@@ -3,6 +3,7 @@
 
 part proofs/parts
 
+import ./addresses { is_address }
 import ./decoder { text_of }
 import ./encoder { encode }
 import ./visible { edges_of }

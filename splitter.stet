@@ -6,19 +6,20 @@
 
 part proofs/splitter
 
+import ./addresses {
+  Address, address_around, addresses_in, are_addresses_before, are_in_order, ending_after,
+  is_address,
+}
 import ./decoder { text_of }
 import ./encoder { encode, estimate_fitting_size }
 import ./parts {
-  CharacterTooLong, Cutting, Part, ends_address_at, has_scheme_at, is_address, is_refusal, is_split,
-  is_too_long, keeps_addresses, spares_addresses,
+  CharacterTooLong, Cutting, Part, is_packed, is_refusal, is_split, is_too_long, keeps_addresses,
+  spares_addresses,
 }
 import ./visible { are_edges, edges_of, is_separator }
 
-// Visible character number i runs from `edges[i]` to `edges[i + 1]`. `in_address[i]` says whether a
-// cut just before it is inside a web address. That list is empty for full parts, which ignore
-// those.
-type Splitter { text: Str, edges: List<Size>, in_address: List<Bool>, packet_size: Int }
-  claim are_edges(@text, @edges), @packet_size >= 1
+type Splitter { text: Str, edges: List<Size>, packet_size: Int }
+  claim are_edges(@text, @edges), @edges == edges_of(@text), @packet_size >= 1
 
 // The message for some visible characters, and the number of the one after them.
 data Piece { message: List<u8>, end: Size }
@@ -32,60 +33,144 @@ pub fn split(text: Str, packet_size: Int, cutting: Cutting) -> List<Part> fails 
   claim if succeeds and cutting is :whole_words { keeps_addresses(text, packet_size, result) }
   claim if fails refusal { is_refusal(text, packet_size, refusal) }
 
-  edges = edges_of(text)
-  in_address: List<Bool> = if cutting is :whole_words { mark_addresses(text, edges) } else { [] }
-  splitter = Splitter { text, edges, in_address, packet_size }
+  splitter = Splitter { text, edges: edges_of(text), packet_size }
+  match cutting {
+    :full_parts => splitter.full_parts()
+    :whole_words => splitter.parts_of_whole_words()
+  }
+}
+
+fn Splitter.full_parts(self) -> List<Part> fails CharacterTooLong {
+  claim if succeeds { is_split(@text, @packet_size, result) }
+  claim if fails refusal { is_refusal(@text, @packet_size, refusal) }
+
   var parts = List<Part>(), first: Size = 0
-  while first < splitter.count() {
-    decreases splitter.count() - first
-    invariant splitter.edges[first] == if parts.last() is some(last) { last.end } else { 0 }
+  while first < @count() {
+    decreases @count() - first
+    invariant @edges[first] == if parts.last() is some(last) { last.end } else { 0 }
 
-    // A part only begins inside an address that's too long, so it may end inside that one too.
-    invariant if cutting is :whole_words { splitter.may_cut(first) }
-
-    Piece { message, end } = take splitter.next_piece(first, cutting)
-    proof if cutting is :whole_words { splitter.cut_spares_addresses(end) }
-    prove if cutting is :whole_words {
-      spares_addresses(text, splitter.edges, packet_size, splitter.edges[end])
-    }
-
-    parts.push(Part { message, start: splitter.edges[first], end: splitter.edges[end] })
+    Piece { message, end } = take @full_piece(first)
+    parts.push(Part { message, start: @edges[first], end: @edges[end] })
     first = end
   }
 
   parts
 }
 
-// Returns whether each edge is inside a web address.
-fn mark_addresses(text: Str, edges: [Size]) -> List<Bool> {
-  proved require are_edges(text, edges)
+fn Splitter.parts_of_whole_words(self) -> List<Part> fails CharacterTooLong {
+  claim if succeeds { is_split(@text, @packet_size, result) }
+  claim if succeeds { keeps_addresses(@text, @packet_size, result) }
+  claim if fails refusal { is_refusal(@text, @packet_size, refusal) }
+
+  addresses = addresses_in(@text, @edges)
+  var parts = List<Part>(), first: Size = 0, ahead = addresses[..]
+  while first < @count() {
+    decreases @count() - first
+    invariant @edges[first] == if parts.last() is some(last) { last.end } else { 0 }
+    invariant every part in parts {
+      is_packed(@text, @packet_size, part) and @edges.has(part.end)
+    }
+
+    invariant are_in_order(ahead, @count())
+    invariant every address in addresses { address.end <= first or ahead.has(address) }
+
+    // A part only begins inside an address that's too long, so it may end inside that one too.
+    invariant @may_cut(first, ahead)
+
+    Piece { message, end } = take @piece_of_whole_words(first, ahead)
+    proof @cut_spares_addresses(end, addresses)
+    prove spares_addresses(@text, @edges, @packet_size, @edges[end])
+
+    parts.push(Part { message, start: @edges[first], end: @edges[end] })
+    first = end
+    ahead = ending_after(ahead, end)
+  }
+
+  parts
+}
+
+fn Splitter.piece_of_whole_words(self, first: Size, addresses: [Address]) -> Piece
+    fails CharacterTooLong {
+  proved require first < @count(), are_in_order(addresses, @count()), @may_cut(first, addresses)
+
+  claim if succeeds { @holds(first, result) and @may_cut(result.end, addresses) }
+
+  full = @full_piece(first)
+  if full.end == @count() { return full }
+  @keep_addresses_whole(first, @keep_words_whole(first, full), addresses)
+}
+
+// Moves a cut back to just after the last separator, unless that would give up more than a third of
+// the visible characters, or the shorter text doesn't fit.
+fn Splitter.keep_words_whole(self, first: Size, take full: Piece) -> Piece {
+  proved require @holds(first, full)
 
   claim never panics
   claim terminates
-  claim are_marks(text, edges, result)
+  claim @holds(first, result)
 
-  var in_address = List.filled(edges.size, false)
-
-  // Most texts have no address, and this is far quicker than the loop.
-  if not text.contains("://") { return in_address }
-
-  for i in 1..edges.size - 1 {
-    // An address's "h" is the last byte of its visible character, since no "t" joins an "h". It
-    // needn't be the first, since a sign such as U+0600 joins whatever letter follows it.
-    if in_address[i - 1] or begins_address(text.bytes[edges[i] - 1..]) {
-      in_address[i] = not ends_address(text[edges[i]..edges[i + 1]])
-    }
+  var end = full.end
+  while not is_separator(@between(end - 1, end)) {
+    end -= 1
+    if 3 * (full.end - end) > full.end - first { return full }
   }
 
-  in_address
+  if end == full.end { full } else { @piece(first, end) else full }
 }
 
-fn begins_address(bytes: [u8]) -> Bool {
-  bytes.starts_with_no_case_ascii("http://") or bytes.starts_with_no_case_ascii("https://")
+// Moves a cut out of a web address. It only stays inside one that's too long for a packet.
+fn Splitter.keep_addresses_whole(
+  self,
+  first: Size,
+  take chosen: Piece,
+  addresses: [Address],
+) -> Piece {
+  proved require are_in_order(addresses, @count())
+  proved require @holds(first, chosen), @fits(first, first + 1), @may_cut(first, addresses)
+
+  claim never panics
+  claim terminates
+  claim @holds(first, result) and @may_cut(result.end, addresses)
+  claim if (every address in addresses { not address.has_inside(chosen.end) }) { result == chosen }
+
+  piece = @back_out_of_addresses(first, chosen, addresses)
+  address = address_around(addresses, piece.end) else return piece
+
+  // An earlier part has already cut this address.
+  if address.first < first { return piece }
+
+  // The address begins the part. All of it may fit, though less of it didn't.
+  @piece(first, address.end) else piece
 }
 
-fn ends_address(visible: Str) -> Bool {
-  is_separator(visible) or visible.chars.any(char => char.is_space())
+// Moves a cut back to just before the address that it's inside, unless that would leave nothing. If
+// the text before the address doesn't fit, the cut goes further, which may be into another one.
+fn Splitter.back_out_of_addresses(
+  self,
+  first: Size,
+  take chosen: Piece,
+  addresses: [Address],
+) -> Piece {
+  proved require are_in_order(addresses, @count())
+  proved require @holds(first, chosen), @fits(first, first + 1)
+
+  claim never panics
+  claim terminates
+  claim @holds(first, result)
+  claim every address in addresses {
+    if address.has_inside(result.end) { address.first <= first }
+  }
+
+  claim if (every address in addresses { not address.has_inside(chosen.end) }) { result == chosen }
+
+  var piece = chosen
+  while address_around(addresses, piece.end) is some(address) and address.first > first {
+    decreases piece.end
+
+    piece = @longest_piece(first, address.first)
+  }
+
+  piece
 }
 
 fn Splitter.count(self) -> Size { @edges.size - 1 }
@@ -94,20 +179,6 @@ fn Splitter.between(self, first: Size, end: Size) -> Str {
   require first < end < @edges.size
 
   @text[@edges[first]..@edges[end]]
-}
-
-// The test of the text's own size rules out nothing more, by encode's claims, but a proof can't
-// suppose that a call returns if the code never makes it.
-spec fn Splitter.fits(self, first: Size, end: Size) -> Bool {
-  first < end < @edges.size
-    and @between(first, end).size / 4 <= @packet_size
-    and encode(@between(first, end)).size <= @packet_size
-}
-
-spec fn Splitter.holds(self, first: Size, piece: Piece) -> Bool {
-  @fits(first, piece.end)
-    and piece.message == encode(@between(first, piece.end))
-    and text_of(piece.message) == some(@between(first, piece.end).bytes)
 }
 
 // Returns none if these visible characters don't fit a packet.
@@ -125,16 +196,15 @@ fn Splitter.piece(self, first: Size, end: Size) -> Piece? {
   if message.size <= @packet_size { Piece { message, end } } else { none }
 }
 
-fn Splitter.next_piece(self, first: Size, cutting: Cutting) -> Piece fails CharacterTooLong {
+// Returns all the rest of the text if that fits, or else a piece that has no room for the next
+// visible character.
+fn Splitter.full_piece(self, first: Size) -> Piece fails CharacterTooLong {
   require first < @count()
-  proved require if cutting is :whole_words {
-    are_marks(@text, @edges, @in_address) and @may_cut(first)
-  }
 
   claim never panics
   claim terminates
   claim if succeeds { @holds(first, result) }
-  claim if succeeds and cutting is :whole_words { @may_cut(result.end) }
+  claim if succeeds { result.end == @count() or @fits(first, first + 1) }
   claim if fails CharacterTooLong { offset, size } {
     offset == @edges[first]
       and size == encode(@between(first, first + 1)).size
@@ -146,66 +216,11 @@ fn Splitter.next_piece(self, first: Size, cutting: Cutting) -> Piece fails Chara
   size = encode(@between(first, first + 1)).size
   if size > @packet_size { fail CharacterTooLong { offset: @edges[first], size } }
 
-  full = @full_piece(first)
-  match cutting {
-    :full_parts => full
-    :whole_words => @keep_address_whole(first, @piece_of_words(first, full.end) else full)
-  }
+  @fill_packet(first)
 }
 
-// Moves a cut that's inside a web address back to just before it, or to the nearest place before
-// that which fits. The cut only stays inside an address that's too long for a packet.
-fn Splitter.keep_address_whole(self, first: Size, take chosen: Piece) -> Piece {
-  proved require @in_address.size == @edges.size, not @in_address[@count()], first < @count()
-  proved require @holds(first, chosen), @fits(first, first + 1), @may_cut(first)
-
-  claim never panics
-  claim terminates
-  claim @holds(first, result) and @may_cut(result.end)
-  claim if not @in_address[chosen.end] { result == chosen }
-
-  var piece = chosen
-  while @in_address[piece.end] {
-    decreases piece.end
-
-    var start = piece.end
-    while start > first and @in_address[start] { start -= 1 }
-
-    // An earlier part has already cut this address.
-    if @in_address[start] { break }
-
-    // Moving back would leave nothing. But the whole address may fit, though less of it didn't.
-    if start == first {
-      var end = piece.end
-      while @in_address[end] { end += 1 }
-      return @piece(first, end) else piece
-    }
-
-    piece = @longest_piece(first, start)
-  }
-
-  piece
-}
-
-// Moves a cut back to just after the last separator. Returns none if there's no need, if it would
-// give up more than a third of the visible characters, or if the shorter text doesn't fit.
-fn Splitter.piece_of_words(self, first: Size, full_end: Size) -> Piece? {
-  require first < full_end < @edges.size
-
-  claim never panics
-  claim terminates
-  claim if result is some(piece) { @holds(first, piece) }
-
-  var end = full_end
-  while not is_separator(@between(end - 1, end)) {
-    end -= 1
-    if 3 * (full_end - end) > full_end - first { return none }
-  }
-
-  if end == full_end { none } else { @piece(first, end) }
-}
-
-fn Splitter.full_piece(self, first: Size) -> Piece {
+// Tries cuts one at a time, from the estimate, until it finds one at which the packet is full.
+fn Splitter.fill_packet(self, first: Size) -> Piece {
   proved require first < @count(), @fits(first, first + 1), not @fits(first, @count())
 
   claim never panics

@@ -2,7 +2,11 @@
 
 part proofs/utf8
 
-// The bytes mustn't be valid.
 pub fn first_fault(bytes: [u8]) -> Size {
+  proved require not is_utf8(bytes)
+
+  claim never panics
+  claim is_first_fault(bytes, result)
+
   bytes.find_invalid_utf8() else panic("bytes that aren't UTF-8 have a fault")
 }

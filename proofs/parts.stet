@@ -3,7 +3,7 @@
 part of parts
 
 // Whether a part has some of the text, as an ordinary message that fits a packet.
-spec fn is_packed(text: Str, packet_size: Int, part: Part) -> Bool {
+pub spec fn is_packed(text: Str, packet_size: Int, part: Part) -> Bool {
   part.start < part.end
     and text.is_boundary(part.start)
     and text.is_boundary(part.end)
@@ -51,30 +51,4 @@ pub spec fn spares_addresses(text: Str, edges: [Size], packet_size: Int, cut: In
 // Only running out of memory could stop encode from returning.
 pub spec fn is_too_long(text: Str, packet_size: Int) -> Bool {
   if encode(text) returns message { message.size > packet_size }
-}
-
-// Whether the visible characters from number `first` up to `end` are the whole of a web address.
-pub spec fn is_address(text: Str, edges: [Size], first: Int, end: Int) -> Bool {
-  0 <= first < end < edges.size
-    and has_scheme_at(text, edges, first)
-    and (every i in first..end { not ends_address_at(text, edges, i) })
-    and (end == edges.size - 1 or ends_address_at(text, edges, end))
-    and every earlier in 0..first {
-      if has_scheme_at(text, edges, earlier) {
-        any i in earlier + 1..=first { ends_address_at(text, edges, i) }
-      }
-    }
-}
-
-// Whether visible character number i ends with the "h" of "http://" or "https://".
-pub spec fn has_scheme_at(text: Str, edges: [Size], i: Int) -> Bool {
-  rest = text.bytes[edges[i + 1] - 1..]
-  rest.starts_with_no_case_ascii("http://") or rest.starts_with_no_case_ascii("https://")
-}
-
-// Whether visible character number i is a separator, or has white space in it.
-pub spec fn ends_address_at(text: Str, edges: [Size], i: Int) -> Bool {
-  visible = text[edges[i]..edges[i + 1]]
-  visible is " " | "\t" | "\n" | "\r" | "\r\n" | "。" | "、" | "，" | "！" | "？"
-    or visible.chars.remaining().any(char => char.is_space())
 }
