@@ -5,6 +5,7 @@
 
 part proofs/visible
 
+import hint
 import unicode
 
 // Returns the offset of each visible character, and then the text's size.
@@ -12,6 +13,9 @@ pub fn edges_of(text: Str) -> List<Size> {
   claim never panics
   claim terminates
   claim are_edges(text, result)
+
+  // Inlined into its caller, this loop takes a tenth more instructions.
+  hint.no_inline()
 
   var edges: List<Size> = [0], offset: Size = 0
   while offset < text.size {
