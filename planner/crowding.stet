@@ -1,0 +1,105 @@
+// Keeps a useful move from being crowded out of the beam.
+
+part of planner
+
+// A full beam is thinned out at most once in this many characters, since that takes longer than
+// searching one.
+const thinning_interval = 8
+
+// Thinning ignores a window that holds none of this many characters. Looking further would keep
+// ties for the sake of a distant one.
+const thinning_horizon = 16
+
+// Adds a path to a full beam, and drops the costliest. But if that one's window suits the coming
+// characters better than any other's, the next costliest goes. A move costs more at first than a
+// shift or a wide code, so paths that tie could otherwise shut it out for a whole run of letters.
+fn Beam.squeeze_in(edit self, path: Path, outlook: Outlook) {
+  require @size == beam_width
+
+  claim @size == beam_width
+  claim every other in @live() { other == path or (old self).live().has(other) }
+
+  var costliest = path
+  if path.cost < @paths[beam_width - 1].cost {
+    costliest = @paths[beam_width - 1]
+    @size -= 1
+    @insert(path)
+  }
+
+  served = outlook.count_served(costliest.state)
+  if @paths.all(other => outlook.count_served(other.state) < served) {
+    @paths[beam_width - 1] = costliest
+  }
+}
+
+// Drops each path that another can stand in for. Paths that only differ in windows that the text
+// has left behind stay tied for good, and would leave no room for a move that takes a while to pay.
+fn Beam.thin_out(edit self, coming: [Char]) {
+  require @size > 0
+
+  claim never panics
+  claim @size > 0
+  claim every other in @live() { (old self).live().has(other) }
+
+  var kept = 1
+  for i in 1..@size {
+    invariant every other in @live() { (old self).live().has(other) }
+
+    path = @paths[i]
+    var is_needed = [false; slot_count]
+    for slot in 0..slot_count {
+      is_needed[slot] = coming.any(char => path.state.holds(u8(slot), Int(char)))
+    }
+
+    if not @paths[..kept].any(other => other.can_stand_in_for(path, is_needed)) {
+      @paths[kept] = path
+      kept += 1
+    }
+  }
+
+  @size = kept
+}
+
+// Like is_as_good_as, but only counts those of the other's windows that are needed soon.
+fn Path.can_stand_in_for(self, other: Path, is_needed: [Bool; slot_count]) -> Bool {
+  has_mode = match other.state.mode {
+    :wide(range) => @state.mode == :wide(range)
+    :narrow(slot) => not is_needed[slot]
+      or (@state.mode is :narrow(own) and @state.start(own) == other.state.start(slot))
+  }
+
+  if @cost + Int(not has_mode) > other.cost { return false }
+  for slot in 0..slot_count {
+    if is_needed[slot] and not @state.has_window(other.state.start(u8(slot))) { return false }
+  }
+
+  true
+}
+
+// Adds the plain way to code a character, from the path that was best placed for the alphabet,
+// unless some path is now as well placed. Between two letters, moves for the symbols can crowd that
+// one out, and the outlook offers no move for a letter if the next is too far off.
+fn Beam.keep_plain_path(edit self, before: Beam, char: Char, letters: Alphabet) {
+  proved require @size > 0, before.size > 0
+  proved require before.costs_at_most(1 << 55), @costs_at_most(1 << 55)
+
+  claim never panics
+  claim @size > 0
+  claim every path in @live() {
+    (old self).live().has(path) or any parent in before.live() { path.follows(parent, char) }
+  }
+
+  // The cheapest path can't be beaten if it has no fee to pay.
+  if letters.is_mode_of(@paths[0].state) { return }
+
+  parent = before.paths[..before.size].min_by(path => path.cost_to_enter(letters))
+    else panic("a beam always has a path")
+  plain = parent.then(char, letters.action_for(parent.state, char))
+  cost = plain.cost_to_enter(letters)
+  if @paths[..@size].any(path => path.cost_to_enter(letters) <= cost) { return }
+
+  if @size == beam_width { @size -= 1 }
+  @insert(plain)
+}
+
+inline fn Path.cost_to_enter(self, letters: Alphabet) -> Int { @cost + letters.entry_fee(@state) }
