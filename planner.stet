@@ -18,7 +18,35 @@ pub fn plan(text: Str) -> List<Turn> {
   claim never panics
   claim fits(result, text)
 
-  // A direct character costs every path one byte, so the search leaves those out.
+  chars = searched_chars(text)
+  var beam = Beam.at(initial_state), rescuer = Rescuer {}, trail = Trail(proof_only(chars))
+  var index = beam.count_settled(chars)
+  while index < chars.size {
+    invariant 0 <= index <= chars.size and beam.size > 0 and beam.costs_at_most(4 * index)
+    invariant trail.origin.chars == chars and trail.leads_to(beam)
+
+    // The short trail is why a u16 can name a step.
+    invariant trail.steps.size < trail_limit
+
+    char = chars[index]
+    later = chars[index + 1..]
+    before = beam
+    beam = before.after(char, Outlook(char, later))
+    rescuer.rescue(edit beam, before, index, char, later)
+    trail.record(edit beam, index)
+    if trail.is_full() { trail.commit(edit beam) }
+    index += 1 + beam.count_settled(later)
+  }
+
+  trail.commit(edit beam)
+  trail.turns
+}
+
+// A direct character costs every path one byte, so the search leaves those out.
+fn searched_chars(text: Str) -> List<Char> {
+  claim never panics
+  claim result == indexed_chars(text)
+
   var chars = List<Char>()
   chars.reserve(text.size / 2)
   for char in text.chars {
@@ -27,38 +55,5 @@ pub fn plan(text: Str) -> List<Turn> {
     if not is_direct(Int(char)) { chars.push(char) }
   }
 
-  var turns = List<Turn>(), trail = List<Step>(), beam = Beam.at(initial_state)
-  var index = beam.count_settled(chars), next_thinning = 0
-  var in_use: Alphabet? = none
-  spec var origin = Origin { chars, state: initial_state }
-  while index < chars.size {
-    // The short trail is why a u16 can name a step, and commit needs a path to follow.
-    invariant 0 <= index <= chars.size and trail.size < trail_limit and beam.size > 0
-    invariant origin.chars == chars and origin.is_reached_by(turns)
-    invariant origin.explains(trail) and beam.is_recorded_in(trail, origin)
-    invariant beam.costs_at_most(4 * index)
-
-    char = chars[index]
-    later = chars[index + 1..]
-    before = beam
-    beam = before.after(char, Outlook(char, later))
-    if beam.size == beam_width and index >= next_thinning {
-      beam.thin_out(later.first_items(thinning_horizon))
-      next_thinning = index + thinning_interval
-    }
-
-    in_use = alphabet_after(in_use, char)
-    if in_use is some(letters) { beam.keep_plain_path(before, char, letters) }
-
-    beam.record(index, edit trail, proof_only(origin))
-    if trail.size >= trail_limit {
-      beam.commit(edit trail, edit turns, proof_only(origin))
-      spec origin = Origin { chars, state: beam.paths[0].state }
-    }
-
-    index += 1 + beam.count_settled(later)
-  }
-
-  beam.commit(edit trail, edit turns, proof_only(origin))
-  turns
+  chars
 }

@@ -10,6 +10,36 @@ const thinning_interval = 8
 // ties for the sake of a distant one.
 const thinning_horizon = 16
 
+// What the rescues remember from one searched character to the next.
+type Rescuer { next_thinning: Int = 0, alphabet: Alphabet? = none }
+
+// Runs the rescues that follow a character, on the beam that `before` has become.
+inline fn Rescuer.rescue(
+  edit self,
+  edit beam: Beam,
+  before: Beam,
+  index: Size,
+  char: Char,
+  later: [Char],
+) {
+  proved require beam.size > 0, before.size > 0
+  proved require before.costs_at_most(1 << 55), beam.costs_at_most(1 << 55)
+
+  claim never panics
+  claim beam.size > 0
+  claim every path in beam.live() {
+    (old beam).live().has(path) or any parent in before.live() { path.follows(parent, char) }
+  }
+
+  if beam.size == beam_width and index >= @next_thinning {
+    beam.thin_out(later.first_items(thinning_horizon))
+    @next_thinning = index + thinning_interval
+  }
+
+  @alphabet = alphabet_after(@alphabet, char)
+  if @alphabet is some(letters) { beam.keep_plain_path(before, char, letters) }
+}
+
 // Adds a path to a full beam, and drops the costliest. But if that one's window suits the coming
 // characters better than any other's, the next costliest goes. A move costs more at first than a
 // shift or a wide code, so paths that tie could otherwise shut it out for a whole run of letters.

@@ -8,56 +8,62 @@ const trail_limit = 4096
 // One turn of a path, and where in the trail its previous one is. Paths share their early steps.
 data Step { turn: Turn, previous: u16?, state: ProofOnly<State> }
 
-// Adds to the trail the turns that the paths took for this character.
-fn Beam.record(edit self, index: Size, edit trail: List<Step>, origin: ProofOnly<Origin>) {
-  proved require trail.size < trail_limit, origin.explains(trail)
-  proved require every path in @live() { path.is_pending(index, trail, origin) }
+// `turns` are those that the search has committed to, and `steps` are the ones that any path has
+// taken since.
+type Trail { turns: List<Turn>, steps: List<Step>, origin: ProofOnly<Origin> }
+
+fn Trail.new(chars: ProofOnly<[Char]>) -> Trail {
+  Trail { turns: [], steps: [], origin: proof_only(Origin { chars, state: initial_state }) }
+}
+
+fn Trail.is_full(self) -> Bool { @steps.size >= trail_limit }
+
+// Adds the turns that the paths took for the character at `index`.
+fn Trail.record(edit self, edit beam: Beam, index: Size) {
+  proved require @steps.size < trail_limit, @origin.explains(@steps)
+  proved require every path in beam.live() { path.is_pending(index, @steps, @origin) }
 
   claim never panics
-  claim @size == old @size, trail.size <= old trail.size + beam_width
-  claim every i in 0..@size { @paths[i].cost == old @paths[i].cost }
-  claim origin.explains(trail) and @is_recorded_in(trail, origin)
+  claim beam.size == old beam.size, @steps.size <= old @steps.size + beam_width
+  claim every i in 0..beam.size { beam.paths[i].cost == old beam.paths[i].cost }
+  claim @origin.explains(@steps) and beam.is_recorded_in(@steps, @origin)
 
-  for edit path in @paths[..@size] {
+  for edit path in beam.paths[..beam.size] {
     if path.action is :stay { continue }
-    trail.push(Step {
+    @steps.push(Step {
       turn: Turn { index, action: path.action },
       previous: path.last,
       state: proof_only(path.state),
     })
 
-    path.last = u16(trail.size - 1)
+    path.last = u16(@steps.size - 1)
   }
 }
 
-// Appends the cheapest path's turns, and starts again from where it ends.
-fn Beam.commit(
-  edit self,
-  edit trail: List<Step>,
-  edit turns: List<Turn>,
-  origin: ProofOnly<Origin>,
-) {
-  proved require @size > 0, trail.size < trail_limit + beam_width
-  proved require origin.is_reached_by(turns), origin.explains(trail), @is_recorded_in(trail, origin)
+// Appends the cheapest path's turns, and starts the beam again from where that path ends.
+fn Trail.commit(edit self, edit beam: Beam) {
+  proved require beam.size > 0, @steps.size < trail_limit + beam_width, @leads_to(beam)
 
   claim never panics
-  claim self == Beam.at(old @paths[0].state) and trail.is_empty()
-  claim Origin { chars: origin.chars, state: @paths[0].state }.is_reached_by(turns)
+  claim beam == Beam.at(old beam.paths[0].state) and @steps.is_empty()
+  claim @origin.chars == old @origin.chars and @leads_to(beam)
 
-  first = turns.size
-  var wanted = @paths[0].last
-  for at, step in reverse trail {
+  cheapest = beam.paths[0]
+  first = @turns.size
+  var wanted = cheapest.last
+  for at, step in reverse @steps {
     invariant if wanted is some(next) { next < at }
-    invariant origin.state_at(trail, wanted) is some(state)
-      and state_after(state, origin.chars, turns[first..].reversed()) == some(@paths[0].state)
+    invariant @origin.state_at(@steps, wanted) is some(state)
+      and state_after(state, @origin.chars, @turns[first..].reversed()) == some(cheapest.state)
 
     if wanted != u16(at) { continue }
-    turns.push(step.turn)
+    @turns.push(step.turn)
     wanted = step.previous
   }
 
-  turns[first..].reverse()
-  proof turns_join(initial_state, origin.chars, old turns, turns[first..])
-  trail.clear()
-  self = Beam.at(@paths[0].state)
+  @turns[first..].reverse()
+  proof turns_join(initial_state, @origin.chars, old @turns, @turns[first..])
+  @steps.clear()
+  @origin = proof_only(Origin { chars: @origin.chars, state: cheapest.state })
+  beam = Beam.at(cheapest.state)
 }

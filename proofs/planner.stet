@@ -37,6 +37,13 @@ spec fn Beam.is_recorded_in(self, trail: [Step], origin: Origin) -> Bool {
   every path in @live() { origin.state_at(trail, path.last) == some(path.state) }
 }
 
+// Whether the committed turns, and then each path's steps, lead to that path's state.
+spec fn Trail.leads_to(self, beam: Beam) -> Bool {
+  @origin.is_reached_by(@turns)
+    and @origin.explains(@steps)
+    and beam.is_recorded_in(@steps, @origin)
+}
+
 // Whether a path is its parent with one more character.
 spec fn Path.follows(self, parent: Path, char: Char) -> Bool {
   @action.reaches(parent.state, Int(char))
