@@ -1,9 +1,10 @@
 // Decides where a message should switch, move a window or go wide, by a beam search.
 //
 // A path is one way to code the text so far. At each character, every path tries the actions that
-// reach it, and only the cheapest few results go on. So the work for a character is bounded, and
-// the plan is good but not always the best. But one path that goes on is always as good as coding
-// the letters of the current alphabet in a byte each, and leaving the state alone for symbols.
+// reach it, and only the cheapest few results go on (planner/beam.stet). So the work for a
+// character is bounded, and the plan is good but not always the best. Three rescues keep a path
+// that will only pay later from being lost (planner/crowding.stet), and a trail has the turns that
+// each path took (planner/trail.stet).
 
 part planner/beam, planner/crowding, planner/trail, proofs/planner
 
@@ -22,7 +23,8 @@ pub fn plan(text: Str) -> List<Turn> {
   var beam = Beam.at(initial_state), rescuer = Rescuer {}, trail = Trail(proof_only(chars))
   var index = beam.count_settled(chars)
   while index < chars.size {
-    invariant 0 <= index <= chars.size and beam.size > 0 and beam.costs_at_most(4 * index)
+    invariant 0 <= index <= chars.size and beam.size > 0
+    invariant beam.costs_at_most(4 * index)
     invariant trail.origin.chars == chars and trail.leads_to(beam)
 
     // The short trail is why a u16 can name a step.

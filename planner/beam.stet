@@ -44,18 +44,21 @@ fn Beam.count_settled(self, chars: [Char]) -> Size {
   chars.find_where(char => not (low <= Int(char) < high)) else chars.size
 }
 
-// Whether leaving a wide mode can wait, since a wide code is no longer than a switch. It can if no
-// window could hold both this character and one of the next two, and one of the three is of a large
-// script. A symbol may cost no more outside the mode, so a window can pay across any number of
-// them.
+// Whether a character that's in the wide mode's range can take a wide code without a search.
 fn can_stay_wide(char: Char, later: [Char]) -> Bool {
   next = later.first_items(2)
-  (is_of_large_script(char) or next.any(is_of_large_script))
-    and not next.any(other => (Int(other) - Int(char)).abs() < window_size)
+
+  // Only a large script is sure to cost more outside the mode. Symbols may not, so with just those
+  // ahead, a window could pay off at a letter that's any distance away.
+  if not is_of_large_script(char) and not next.any(is_of_large_script) { return false }
+
+  // A wide code is no longer than a switch, so leaving can wait unless one window could hold both
+  // this character and one of the next.
+  not next.any(other => (Int(other) - Int(char)).abs() < window_size)
 }
 
 fn Beam.after(self, char: Char, outlook: Outlook) -> Beam {
-  proved require outlook.is_for(char), @costs_at_most(1 << 55)
+  proved require outlook.is_for(char), @costs_at_most(cost_ceiling)
 
   claim never panics
   claim if @size > 0 { result.size > 0 }
@@ -70,7 +73,7 @@ fn Beam.after(self, char: Char, outlook: Outlook) -> Beam {
 
 // Offers each way for a path to code a character.
 fn Beam.branch(edit self, path: Path, char: Char, outlook: Outlook) {
-  proved require outlook.is_for(char), path.cost <= 1 << 55
+  proved require outlook.is_for(char), path.cost <= cost_ceiling
 
   claim never panics
   claim @size > 0
@@ -143,4 +146,10 @@ inline fn Beam.insert(edit self, path: Path) {
 
   @paths[place] = path
   @size += 1
+}
+
+// Adds a path, in place of the costliest if the beam is full.
+inline fn Beam.force_in(edit self, path: Path) {
+  if @size == beam_width { @size -= 1 }
+  @insert(path)
 }

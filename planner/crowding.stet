@@ -1,4 +1,20 @@
 // Keeps a useful move from being crowded out of the beam.
+//
+// A move costs more at first than a shift or a wide code, and only pays over the letters after it.
+// So it's the first path that a beam of the cheapest would drop, and a whole run of letters would
+// then cost double. Three rescues prevent that, and for each character they come in this order:
+//
+// 1. squeeze_in lets the move in. While the beam is being filled, it gives the last place to a path
+//    whose window suits the coming characters best.
+// 2. thin_out makes room for it to stay until it has paid. Now and then, it drops the paths that
+//    only differ in windows that the text has left behind.
+// 3. keep_plain_path puts it back if it was lost anyway, or never offered. It sees that some path
+//    is as good as coding the current alphabet in a byte a letter, and staying put for symbols.
+//
+// The first two guess from the next few characters, so enough symbols between two letters defeat
+// them. The third only looks behind, so the price of a letter (rule 6 in NOTES.md) rests on it.
+// That's why it comes last, and may take the place that squeeze_in has just given out: a guess
+// yields to it.
 
 part of planner
 
@@ -23,7 +39,7 @@ inline fn Rescuer.rescue(
   later: [Char],
 ) {
   proved require beam.size > 0, before.size > 0
-  proved require before.costs_at_most(1 << 55), beam.costs_at_most(1 << 55)
+  proved require before.costs_at_most(cost_ceiling), beam.costs_at_most(cost_ceiling)
 
   claim never panics
   claim beam.size > 0
@@ -36,13 +52,17 @@ inline fn Rescuer.rescue(
     @next_thinning = index + thinning_interval
   }
 
+  // The alphabet misses the characters that count_settled skips, so it may be an older one. That's
+  // safe, since it only picks a path to keep, and it doesn't raise the price of each letter. A
+  // letter is skipped while every path already codes it in a byte, and once some path doesn't, it's
+  // searched and seen here. In a wide mode, what's skipped is of a large script or just before one,
+  // which would end the alphabet anyway.
   @alphabet = alphabet_after(@alphabet, char)
   if @alphabet is some(letters) { beam.keep_plain_path(before, char, letters) }
 }
 
-// Adds a path to a full beam, and drops the costliest. But if that one's window suits the coming
-// characters better than any other's, the next costliest goes. A move costs more at first than a
-// shift or a wide code, so paths that tie could otherwise shut it out for a whole run of letters.
+// Offers a path to a full beam. Of all of them, the costliest is left out, unless its window suits
+// the coming characters better than any other's. Then the next costliest is.
 fn Beam.squeeze_in(edit self, path: Path, outlook: Outlook) {
   require @size == beam_width
 
@@ -52,8 +72,7 @@ fn Beam.squeeze_in(edit self, path: Path, outlook: Outlook) {
   var costliest = path
   if path.cost < @paths[beam_width - 1].cost {
     costliest = @paths[beam_width - 1]
-    @size -= 1
-    @insert(path)
+    @force_in(path)
   }
 
   served = outlook.count_served(costliest.state)
@@ -111,7 +130,7 @@ fn Path.can_stand_in_for(self, other: Path, is_needed: [Bool; slot_count]) -> Bo
 // one out, and the outlook offers no move for a letter if the next is too far off.
 fn Beam.keep_plain_path(edit self, before: Beam, char: Char, letters: Alphabet) {
   proved require @size > 0, before.size > 0
-  proved require before.costs_at_most(1 << 55), @costs_at_most(1 << 55)
+  proved require before.costs_at_most(cost_ceiling), @costs_at_most(cost_ceiling)
 
   claim never panics
   claim @size > 0
@@ -128,8 +147,8 @@ fn Beam.keep_plain_path(edit self, before: Beam, char: Char, letters: Alphabet) 
   cost = plain.cost_to_enter(letters)
   if @paths[..@size].any(path => path.cost_to_enter(letters) <= cost) { return }
 
-  if @size == beam_width { @size -= 1 }
-  @insert(plain)
+  // In a full beam this drops the costliest path, even one that squeeze_in has saved.
+  @force_in(plain)
 }
 
 inline fn Path.cost_to_enter(self, letters: Alphabet) -> Int { @cost + letters.entry_fee(@state) }

@@ -5,6 +5,11 @@
 
 part of planner
 
+// A path that costs no more than this can take another code without overflowing a Size, whose limit
+// is 1 << 56. No path gets near it, since a code is at most 4 bytes and a list has at most 1 << 48
+// items.
+const cost_ceiling = 1 << 55
+
 // The characters that are searched, and the state in which the trail starts.
 spec data Origin { chars: List<Char>, state: State }
 
