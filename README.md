@@ -1,14 +1,19 @@
 # manyscript
-A Stet package that codes short messages compactly, in any mixture of writing systems. Most alphabets
-take about one byte a letter, Chinese and Korean two a character, and common emoji two. Printable
-ASCII, tabs and line ends are unchanged. It needs no training, and each message stands alone.
+This is a Stet package that codes short messages compactly, in any mixture of writing systems. It's for
+programs that send text over a link where every byte costs, such as one that lets a ship's crew message
+home in dozens of languages. It can also split a long text into parts that each fit a packet.
+
+Most alphabets take about one byte a letter, Chinese and Korean take two a character, and common emoji
+take two. Printable ASCII, tabs and line ends are unchanged. A message is never more than one byte
+longer than its text's UTF-8. The package needs no training, and each message stands alone.
 
 It keeps four movable windows on the character set, and codes a character by its offset in one. A
 bounded search decides when to shift for one character, switch, move a window or use wide codes.
 [FORMAT.md](FORMAT.md) gives the bytes. The format is this package's own, so both ends need it.
 
-## Using it
-Add this folder to your program with `stet add DIR crew/manyscript`, and then:
+## Encoding and decoding
+Add this folder to your program with `stet add DIR crew/manyscript`, where DIR is its path. Then this
+program encodes a text and reads it back, and prints what its comments show.
 
 ```stet
 import crew/manyscript
@@ -17,9 +22,11 @@ fn main() {
   text = "Мамо, я вже в порту. Цілую!"
   message = manyscript.encode(text)
   Console.print("{text.size} bytes became {message.size}")  // 46 bytes became 28
-  Console.print(manyscript.decode(message))
+  Console.print(manyscript.decode(message))  // Мамо, я вже в порту. Цілую!
 }
 ```
+
+These are all of the package's functions.
 
 | Call | Returns | Fails with |
 |-|-|-|
@@ -41,12 +48,8 @@ demo/main.stet shows messages in several languages. Build it with
 
 ## Splitting a long text
 If your link carries packets of a limited size, such as 140 bytes for SMS, split the text to fit them.
-Don't cut a message, since its later pieces would be unreadable. A part is often shorter than a packet,
-and any padding has to be removed from it, as above.
-
-**Decode each part by itself, and only then join the texts.** Don't join the parts' bytes, or send them in
-a way that does, as a phone joins a long SMS. At 8 bytes, "Цілую! Mañana" has two parts, and if their
-messages are joined they decode to "Цілую! Maёana", with no failure.
+Don't cut a message, since its later pieces would be unreadable. This program splits a text for packets
+of 18 bytes.
 
 ```stet
 import crew/manyscript
@@ -63,7 +66,12 @@ fn main() {
 ```
 
 A part's `message` is the ordinary message for `text[part.start..part.end]`, so `decode` reads it by
-itself, and you can show which words weren't delivered. Positions count bytes of UTF-8 from 0.
+itself, and you can show which words weren't delivered. Positions count bytes of UTF-8 from 0. A part is
+often shorter than a packet, and any padding has to be removed from it, as above.
+
+**Decode each part by itself, and only then join the texts.** Don't join the parts' bytes, or send them in
+a way that does, as a phone joins a long SMS. At 8 bytes, "Цілую! Mañana" has two parts, and if their
+messages are joined they decode to "Цілую! Maёana", with no failure.
 
 **Parts carry no order of their own.** They have no header or number, so the reader can't tell that one
 is missing or out of turn. If your link doesn't see to that, number them yourself, and leave room for
@@ -84,7 +92,8 @@ steps:
    leaves the part. A cut just before or just after an address isn't inside it.
 
 To stop after the first step, which ignores words and addresses and takes fewer packets, call
-`split(text, 140, :full_parts)`.
+`split(text, 140, :full_parts)`. Once in a while a message gets shorter as its text grows, and
+[NOTES.md](NOTES.md) says where the cut goes then.
 
 ### Web addresses
 By default, a web address arrives in one part if its own message fits a packet. At 30 bytes,
@@ -107,11 +116,11 @@ to open it.
 - **The link has no `http://` or `https://`.** So www.pics.example is cut like any other word.
 
 ### Refusals
-A refusal gives no parts. They're checked in this order:
-1. `InvalidPacketSize`: the packet size is below 1.
-2. `InvalidText`: the bytes aren't UTF-8.
-3. `CharacterTooLong`: the visible character at `offset` would begin a part, but its own message takes
-   `size` bytes, which is more than a packet. A family emoji can take 13.
+When splitting refuses a text, it gives no parts. It checks for these faults in this order:
+1. `InvalidPacketSize` means that the packet size is below 1.
+2. `InvalidText` means that the bytes aren't UTF-8.
+3. `CharacterTooLong` means that the visible character at `offset` would begin a part, but its own
+   message takes `size` bytes, which is more than a packet. A family emoji can take 13.
 
 ## Size and speed
 These are totals for some 4,000 lines of translated software messages in each language, of 15 to 200
@@ -150,6 +159,8 @@ size as its argument and the text as its standard input.
   dropped or moved. That needs nothing but the message, and holds whatever the search decides.
 - A message is at most one byte longer than its text's UTF-8.
 - `encode_utf8` refuses exactly the bytes that aren't UTF-8, with the offset of the first fault.
+- When the encoder is asked to move a window, or to leave the windows and the mode alone, it picks the
+  shortest code that does so.
 - No bytes can make `decode` panic or hang, and its text is at most four times the message's size.
 - When `decode` refuses a message, it gives the offset and the kind of the first fault. A good message
   that has only lost its end is never refused as `:not_a_character`, but it may decode to a shorter
@@ -165,7 +176,7 @@ size as its argument and the text as its standard input.
 - Any other refusal to split gives the offset of a visible character whose own message is longer than a
   packet, and that message's size. That the character would begin a part is only tested.
 
-Where those proofs stop:
+Those proofs have these limits:
 - They assume that memory doesn't run out, and say that a call ends but not how soon.
 - They take a code's size and meaning from the decoder's own `read_code`. So the two ends are proved
   to agree with each other, and not with FORMAT.md.
@@ -174,24 +185,28 @@ Where those proofs stop:
   true of every address is only tested.
 
 ## What's only tested
-- **That messages are compact.** One part is proved: when asked to move a window, or to leave the
-  windows and the mode alone, the encoder picks the shortest code that does so. When to change them is
-  up to the search, which is bounded, and can miss the shortest coding. It's compared with an
-  exhaustive search on sample messages, and on every four characters from a set of nine. After
-  generated mixtures, a run in any of 22 scripts has to cost one byte a letter, or two for a large
-  script, and at most 8 more in all. So do words in one or two of those scripts, with a byte for each
-  change of script and at most 8 more for each script. No test draws words in three or more to check
-  their price. Letters of any of 18 alphabets, with up to 40 symbols between them, have to cost a byte
-  each and at most 8 more in all, with the symbols at the prices above. The other figures above were
-  measured by hand.
-- **That the effort for each character is bounded.** test/effort.py counts the work and the memory for
-  fifteen kinds of input, including the slowest that we know, at 1,000 and 32,000 characters. It holds
-  each to a fixed limit for a character. It does the same for splitting ten kinds of text, into small
-  packets and ones that grow with the text. test/large.py runs a million characters at a time.
-- **Which cuts are chosen:** that parts are full, that words are kept whole, that a cut moves no further
-  than it has to for a web address, that addresses move no other cut, and that the rest is one part if
-  it fits. Splits and refusals of generated texts are compared with a plain version of the rules, which
-  measures every possible cut.
-- **That the bytes are those of FORMAT.md.** The decoder's texts, and the case and offset of its
-  failures, are compared with those of a plain one that follows that page, and with codes that were
-  worked by hand. That covers every code of up to three bytes, and a sample of those of four.
+**Messages are compact.** The search is bounded, and can miss the shortest coding. It's compared with an
+exhaustive search on sample messages, and on every four characters from a set of nine. Other tests put
+each of these after generated mixtures of scripts, and check its price:
+- A run in any of 22 scripts has to cost one byte a letter, or two for a large script, and at most 8 more
+  in all.
+- Words in one or two of those scripts have the same price, with a byte for each change of script and at
+  most 8 more for each script. No test draws words in three or more scripts to check their price.
+- Letters of any of 18 alphabets, with up to 40 symbols between them, have to cost a byte each and at
+  most 8 more in all, with the symbols at the prices above.
+
+The other figures under "Size and speed" were measured by hand.
+
+**The effort for each character is bounded.** test/effort.py counts the work and the memory for fifteen
+kinds of input, including the slowest that we know, at 1,000 and 32,000 characters. It holds each to a
+fixed limit for a character. It does the same for splitting ten kinds of text, into small packets and
+ones that grow with the text. test/large.py runs a million characters at a time.
+
+**The cuts are the ones described above.** Splits and refusals of generated texts are compared with a plain
+version of the rules, which measures every possible cut. That checks that parts are full, that words are
+kept whole, that a cut moves no further than it has to for a web address, that addresses move no other
+cut, and that the rest is one part if it fits.
+
+**The bytes are those of FORMAT.md.** The decoder's texts, and the case and offset of its failures, are
+compared with those of a plain one that follows that page, and with codes that were worked by hand. That
+covers every code of up to three bytes, and a sample of those of four.
