@@ -51,8 +51,6 @@ fn end_of_address(text: Str, edges: [Size], first: Size) -> Size {
   claim runs_to(text, edges, first, result)
 
   for i in first + 1..edges.size - 1 {
-    invariant every before in first + 1..i { not ends_address_at(text, edges, before) }
-
     if ends_address(text[edges[i]..edges[i + 1]]) { return i }
   }
 

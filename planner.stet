@@ -23,6 +23,7 @@ pub fn plan(text: Str) -> List<Turn> {
   var beam = Beam.at(initial_state), rescuer = Rescuer {}, trail = Trail(proof_only(chars))
   var index = beam.count_settled(chars)
   while index < chars.size {
+    // Committing needs a path to follow.
     invariant 0 <= index <= chars.size and beam.size > 0
     invariant beam.costs_at_most(4 * index)
     invariant trail.origin.chars == chars and trail.leads_to(beam)
