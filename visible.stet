@@ -5,7 +5,6 @@
 
 part proofs/visible
 
-import hint
 import unicode
 
 // Returns the offset of each visible character, and then the text's size.
@@ -14,13 +13,10 @@ pub fn edges_of(text: Str) -> List<Size> {
   claim terminates
   claim are_edges(text, result)
 
-  // Inlined into its caller, this loop takes a tenth more instructions.
-  hint.no_inline()
-
-  var edges: List<Size> = [0], offset: Size = 0
-  while offset < text.size {
-    offset += unicode.first_graphemes(text[offset..], 1).size
-    edges.push(offset)
+  var edges: List<Size> = [0], rest = text
+  while not rest.is_empty() {
+    rest = rest[unicode.first_graphemes(rest, 1).size..]
+    edges.push(text.size - rest.size)
   }
 
   edges
