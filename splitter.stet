@@ -93,7 +93,10 @@ fn Splitter.piece_of_whole_words(self, first: Size, addresses: [Address]) -> Pie
     fails CharacterTooLong {
   proved require first < @count(), are_in_order(addresses, @count()), @may_cut(first, addresses)
 
+  claim never panics
+  claim terminates
   claim if succeeds { @holds(first, result) and @may_cut(result.end, addresses) }
+  claim if fails refusal { is_refusal(@text, @packet_size, refusal) }
 
   full = @full_piece(first)
   if full.end == @count() { return full }
